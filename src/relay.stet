@@ -1,0 +1,115 @@
+// Carries the command's output to lull's own standard output and standard error, unchanged.
+import exec
+import io
+import net
+import tasks
+
+// The most that's read at once, which is what a pipe holds by default.
+const chunk_bytes = 1 << 16
+
+// The most that a pipe can hold, unless root has raised the system's limit.
+const largest_pipe_bytes = 1 << 20
+
+pub type Stream = output | error
+
+// One stream on its way from the command.
+type Channel { stream: Stream, source: net.ConnId }
+
+pub type Relay {
+  // The channels that haven't ended yet.
+  channels: List<Channel>,
+  // Unlike `Stderr.write`, a write to this lets other tasks run. It's none if it couldn't be
+  // opened.
+  standard_error: net.ConnId?,
+  // Set once some output couldn't be written.
+  pub readonly loss: Loss? = none,
+}
+
+// A reader that has had enough, as `head` does, isn't an error.
+pub type Loss = reader_left | failed(io.Error)
+
+// Where the command's standard output and standard error are to go.
+pub data Wiring { output: exec.Stdio, error: exec.Stdio }
+
+// If lull's two streams lead to one place, the command gets one channel for both. Two would lose
+// the order of its writes.
+pub fn wiring() -> Wiring {
+  is_shared = io.is_same_file("/dev/stdout", "/dev/stderr") catch _ { false }
+  Wiring { output: :pipe, error: if is_shared { :same_as_output } else { :pipe } }
+}
+
+pub fn Relay.new(child: exec.Child) -> Relay {
+  var channels = List<Channel>()
+  if Exec.stream(child, :output) is some(source) {
+    channels.push(Channel { stream: :output, source })
+  }
+
+  if Exec.stream(child, :error) is some(source) {
+    channels.push(Channel { stream: :error, source })
+  }
+
+  standard_error: net.ConnId? = if Exec.standard_stream(:error) is :ok(conn) { conn } else { none }
+  Relay { channels, standard_error }
+}
+
+// Waits until there may be output, the command ends or `limit` has passed.
+pub fn Relay.wait(self, child: exec.Child, limit: Duration) {
+  var targets: List<exec.Awaited> = @channels.map(channel => :readable(channel.source))
+  targets.push(:child(child.id()))
+  if tasks.limit_waits(limit, () => Exec.wait_for_any(targets)) is :unknown {
+    _ = tasks.sleep(min(limit, 10ms))
+  }
+}
+
+// Passes on one chunk from each channel that has any, and returns how many bytes that was.
+pub fn Relay.pass_on(edit self) -> Int {
+  var total = 0, chunk = List<u8>()
+  for channel in replace(edit @channels, []) {
+    chunk.clear()
+    chunk.reserve(chunk_bytes)
+    is_open = Net.read_some(channel.source, edit chunk, chunk_bytes) is :ok(_)
+    total += chunk.size
+
+    // Closing a channel whose output can't be written gives the command the broken pipe that it
+    // would have had without lull.
+    if is_open and (chunk.is_empty() or @write(channel.stream, chunk)) {
+      @channels.push(channel)
+    } else {
+      Net.close(channel.source)
+    }
+  }
+
+  total
+}
+
+// Passes on what the command left in the channels when it ended. This has a bound because a process
+// that it left running may never stop writing.
+pub fn Relay.drain(edit self) {
+  var left = @channels.size * largest_pipe_bytes
+  while left > 0 {
+    size = @pass_on()
+    if size == 0 { return }
+    left -= size
+  }
+}
+
+// Returns false if the bytes couldn't all be written.
+fn Relay.write(edit self, stream: Stream, bytes: [u8]) -> Bool {
+  match stream {
+    :output => io.write_stdout(bytes) catch e {
+      @loss = if e.reason is :closed { @loss else :reader_left } else { :failed(e) }
+      return false
+    }
+    :error => if not @write_error(bytes) {
+      @loss = @loss else :reader_left
+      return false
+    }
+  }
+
+  true
+}
+
+fn Relay.write_error(self, bytes: [u8]) -> Bool {
+  conn = @standard_error else return Stderr.write(bytes) is :done
+  Net.write(conn, bytes) is :sent
+}
