@@ -6,10 +6,12 @@
   answer here is `--learn`, which runs once without stopping anything.
 - The spec doesn't say whose history a run uses. Here it's that of the same command line in the same
   folder, unless the user gives a `--name`.
+- A template with too little history gets the default even if one of its few pauses was longer, as
+  can happen after `--learn`. That's what the spec says, though the larger of the two would be kinder.
 
 ## Rules that must always hold
-1. My command is never stopped for a pause that's no longer than one remembered after that kind of
-   line.
+1. Once a kind of line has been learned, my command is never stopped after it for a pause that's no
+   longer than a remembered one.
 2. A kind of line with too little history gets exactly my default.
 3. A run that failed, was stopped or was interrupted teaches nothing.
 4. My command's output arrives byte for byte, and I get its exit code.

@@ -1,0 +1,79 @@
+// What a command's successful runs have taught, and the allowances that follow from it.
+import time
+
+// How many runs each template remembers.
+pub const remembered_runs = 50
+
+pub type Pause = time.Milliseconds where it >= 0s
+pub type RunCount = Int where 1 <= it <= remembered_runs
+
+// The user's choices.
+pub data Policy {
+  // The allowance of a template that has appeared in fewer than `min_runs` successful runs.
+  default: Duration,
+  min_runs: RunCount,
+  // What a learned allowance has on top of twice the longest pause.
+  slack: Pause,
+}
+
+// What one run has to teach: the longest pause that followed each template. Keeping only the
+// longest stops a thousand quick lines from pushing out the one slow line of their kind.
+pub type Lesson { pub readonly longest: Map<Text, Pause> = Map() }
+
+pub fn Lesson.new() -> Lesson { Lesson {} }
+
+pub fn Lesson.note(edit self, template: Str, pause: Pause) {
+  claim @longest.get(template) == max(pause, (old @longest).get(template) else 0s)
+  claim every other: Text {
+    other == template or @longest.get(other) == (old @longest).get(other)
+  }
+
+  edit longest = @longest.get_or_insert(template, pause)
+  longest = max(longest, pause)
+}
+
+// One pause for each of the latest runs that had the template, oldest first.
+pub data Record { pauses: List<Pause> }
+
+pub type History { pub readonly templates: Map<Text, Record> = Map() }
+
+pub fn History.new() -> History { History {} }
+
+pub fn History.pauses_after(self, template: Str) -> [Pause] {
+  record = @templates.get(template) else return []
+  record.pauses
+}
+
+// How long the command may be silent after a line of this template.
+pub fn History.allowance(self, template: Str, policy: Policy) -> Duration {
+  // A template with too little history gets the user's default.
+  claim if not @templates.has(template) or @templates[template].pauses.size < policy.min_runs {
+    result == policy.default
+  }
+
+  // A learned allowance is never below a remembered pause, and is no more lenient than it says.
+  claim if @templates.get(template) is some(record) and record.pauses.size >= policy.min_runs {
+    (every pause in record.pauses { pause <= result and pause * 2 + policy.slack <= result })
+      and any pause in record.pauses { result == pause * 2 + policy.slack }
+  }
+
+  pauses = @pauses_after(template)
+  if pauses.size < policy.min_runs { return policy.default }
+  longest = pauses.max() else panic("min_runs is at least 1")
+  longest * 2 + policy.slack
+}
+
+// Adds what a successful run has taught.
+pub fn History.learn(edit self, lesson: Lesson) {
+  for template, pause in lesson.longest {
+    @templates.get_or_insert(template, Record { pauses: [] }).add(pause)
+  }
+}
+
+fn Record.add(edit self, pause: Pause) {
+  // Only the oldest pauses are forgotten, and only when there's no room for the new one.
+  claim @pauses == (old @pauses).last_items(remembered_runs - 1) + [pause]
+
+  @pauses = copy @pauses.last_items(remembered_runs - 1)
+  @pauses.push(pause)
+}
