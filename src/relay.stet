@@ -3,14 +3,13 @@ import exec
 import io
 import net
 import tasks
+import ./watch { Stream }
 
 // The most that's read at once, which is what a pipe holds by default.
 const chunk_bytes = 1 << 16
 
 // The most that a pipe can hold, unless root has raised the system's limit.
 const largest_pipe_bytes = 1 << 20
-
-pub type Stream = output | error
 
 // One stream on its way from the command.
 type Channel { stream: Stream, source: net.ConnId }

@@ -1,0 +1,99 @@
+// Follows one run: which line came last, how long it has been silent since, and whether that's too
+// long. It's told of output and of passing time, and uses no ports.
+import ./history { History, Lesson, Pause, Policy }
+import ./templates
+
+// Only the start of a long line is looked at. All of it is still passed on.
+const max_line_bytes = 512
+
+// Lines this close together on different streams may be read in either order.
+const tie_window = 50ms
+
+// A carriage return ends a line too, since a progress bar redraws itself with one.
+const line_ends = ascii_set("\r\n")
+
+// The template of the silence before any output. No line has it, since blank lines are skipped.
+pub const start_template = ""
+
+pub type Stream = output | error
+
+// `stream` is none for the start of the run.
+pub data Line { stream: Stream?, text: List<u8>, template: Text, heard_at: Duration }
+
+pub type Watch {
+  pub readonly history: History,
+  pub readonly policy: Policy,
+  // The latest line, after the other stream's latest if the two are tied. The silence belongs to
+  // both, so the order in which they happened to be read can't get the command stopped.
+  pub readonly last_lines: List<Line>,
+  pub readonly silence: Pause = 0s,
+  elapsed: Duration = 0s,
+  // The start of each stream's line that hasn't ended yet.
+  unfinished: [List<u8>; 2] = [[], []],
+  lesson: Lesson = Lesson.new(),
+}
+
+pub fn Watch.new(take known: History, policy: Policy) -> Watch {
+  start = Line { stream: none, text: [], template: start_template, heard_at: 0s }
+  Watch { history: known, policy, last_lines: [start] }
+}
+
+pub fn Watch.pass_time(edit self, time: Pause) {
+  @silence += time
+  @elapsed += time
+}
+
+// Any output ends a silence. A line counts from its first bytes, as "Linking..." has to.
+pub fn Watch.hear(edit self, stream: Stream, chunk: [u8]) {
+  @end_silence()
+
+  var rest = chunk
+  while not rest.is_empty() {
+    end = rest.find_in(line_ends) else rest.size
+    edit line = @unfinished[Int(stream)]
+    line.extend(rest[..end].first_items(max_line_bytes - line.size))
+    @follow_line(stream)
+    if end == rest.size { return }
+    @unfinished[Int(stream)].clear()
+    rest = rest[end + 1..]
+  }
+}
+
+fn Watch.end_silence(edit self) {
+  for line in @last_lines { @lesson.note(line.template, @silence) }
+  @silence = 0s
+}
+
+// Makes the stream's current line the last one. A blank line says nothing about what the command is
+// doing, so the line before it stays in force.
+fn Watch.follow_line(edit self, stream: Stream) {
+  text = @unfinished[Int(stream)]
+  template = templates.template_of(text)
+  if template.is_empty() { return }
+
+  // If more lines follow at once, this is all the pause that the line gets.
+  @lesson.note(template, 0s)
+
+  tied_since = @elapsed - tie_window
+  @last_lines.retain(
+    line => line.stream is some(other) and other != stream and line.heard_at >= tied_since
+  )
+  @last_lines.push(Line { stream, text, template, heard_at: @elapsed })
+}
+
+pub fn Watch.allowance(self) -> Duration {
+  var longest = 0s
+  for line in @last_lines {
+    longest = max(longest, @history.allowance(line.template, @policy))
+  }
+
+  longest
+}
+
+pub fn Watch.is_overdue(self) -> Bool { @silence > @allowance() }
+
+// Returns what the run has to teach, which includes the pause between its last line and its end.
+pub fn Watch.finish(take self) -> Lesson {
+  @end_silence()
+  @lesson
+}
