@@ -1,10 +1,9 @@
 // What a command's successful runs have taught, and the allowances that follow from it.
-import time
 
 // How many runs each template remembers.
 pub const remembered_runs = 50
 
-pub type Pause = time.Milliseconds where it >= 0s
+pub type Pause = Duration where it >= 0s
 pub type RunCount = Int where 1 <= it <= remembered_runs
 
 // The user's choices.

@@ -5,7 +5,9 @@ import server/scenarios { CommandResult, run_command }
 
 with scenarios
 
-fn with_lull(scene: fn()) { scenarios.run(main, autostart: false, scene) }
+fn with_lull(scene: fn()) {
+  scenarios.run(main, autostart: false, files: [("/proc/version", "")], scene)
+}
 
 // Runs lull on a command named build, which takes these steps.
 fn run_build(steps: [ScriptStep], options: Str = "", code: Int = 0) -> CommandResult {
@@ -41,5 +43,47 @@ test "lull's own failures have codes of their own" {
     expect run_command("").exit_code == 125
     expect run_command("--nonsense build").exit_code == 125
     expect run_command("--help").exit_code == 0
+  })
+}
+
+test "a silence past the default stops the command, and shows its last line" {
+  with_lull(() => {
+    began = Clock.monotonic()
+    expect run_build([:stdout("check 1\n"), :sleep(1h)], "-d 10s") == CommandResult {
+      exit_code: 124,
+      stdout: "check 1\n",
+      stderr: """
+        lull: stopped the command after 10s of silence
+          last line:    check 1
+          usual pauses: none remembered
+          allowance:    10s (the default, until it's been in 3 good runs)
+
+        """,
+    }
+
+    expect 10s < Clock.monotonic() - began < 11s
+    expect not Exec.signals.has(:kill)
+  })
+}
+
+test "the allowance is for each silence, and not for the whole run" {
+  with_lull(() => {
+    steps: List<ScriptStep> = [:sleep(9s), :stdout("a"), :sleep(9s), :stderr("b"), :sleep(9s)]
+    expect run_build(steps, "-d 10s") == CommandResult { stdout: "a", stderr: "b" }
+    expect run_build([:sleep(11s)], "-d 10s").stderr.contains("(no output yet)")
+    expect run_command("-d 0s build").exit_code == 125
+  })
+}
+
+test "a command that ignores SIGTERM is heard out for the grace period, and then killed" {
+  with_lull(() => {
+    steps: List<ScriptStep> = [:stdout("a\n"), :sleep(12s), :stderr("tidying"), :sleep(1h)]
+    Exec.register("build", Script { steps, ignores_signals: true })
+    began = Clock.monotonic()
+    result = run_command("-d 10s --grace 3s build")
+    expect result.exit_code == 124 and Exec.signals.has(:kill)
+    expect result.stderr.starts_with("tidying\nlull: stopped")
+    expect result.stderr.contains("last line:    a\n")
+    expect 13s < Clock.monotonic() - began < 14s
   })
 }

@@ -20,6 +20,9 @@ pub type Relay {
   // Unlike `Stderr.write`, a write to this lets other tasks run. It's none if it couldn't be
   // opened.
   standard_error: net.ConnId?,
+  // The stream that shows where lull's own messages do, and whether it has left a line unfinished.
+  beside_messages: Stream,
+  is_mid_line: Bool = false,
   // Set once some output couldn't be written.
   pub readonly loss: Loss? = none,
 }
@@ -48,26 +51,28 @@ pub fn Relay.new(child: exec.Child) -> Relay {
   }
 
   standard_error: net.ConnId? = if Exec.standard_stream(:error) is :ok(conn) { conn } else { none }
-  Relay { channels, standard_error }
+  beside_messages: Stream = if channels.size == 1 { :output } else { :error }
+  Relay { channels, standard_error, beside_messages }
 }
 
-// Waits until there may be output, the command ends or `limit` has passed.
-pub fn Relay.wait(self, child: exec.Child, limit: Duration) {
+// Waits until there may be output, `child` ends or `limit` has passed.
+pub fn Relay.wait(self, child: exec.ChildId?, limit: Duration) {
   var targets: List<exec.Awaited> = @channels.map(channel => :readable(channel.source))
-  targets.push(:child(child.id()))
-  if tasks.limit_waits(limit, () => Exec.wait_for_any(targets)) is :unknown {
+  if child is some(id) { targets.push(:child(id)) }
+  if targets.is_empty() or tasks.limit_waits(limit, () => Exec.wait_for_any(targets)) is :unknown {
     _ = tasks.sleep(min(limit, 10ms))
   }
 }
 
 // Passes on one chunk from each channel that has any, and returns how many bytes that was.
-pub fn Relay.pass_on(edit self) -> Int {
+pub fn Relay.pass_on(edit self, hear: fn(Stream, [u8])) -> Int {
   var total = 0, chunk = List<u8>()
   for channel in replace(edit @channels, []) {
     chunk.clear()
     chunk.reserve(chunk_bytes)
     is_open = Net.read_some(channel.source, edit chunk, chunk_bytes) is :ok(_)
     total += chunk.size
+    if not chunk.is_empty() { hear(channel.stream, chunk) }
 
     // Closing a channel whose output can't be written gives the command the broken pipe that it
     // would have had without lull.
@@ -83,17 +88,23 @@ pub fn Relay.pass_on(edit self) -> Int {
 
 // Passes on what the command left in the channels when it ended. This has a bound because a process
 // that it left running may never stop writing.
-pub fn Relay.drain(edit self) {
+pub fn Relay.drain(edit self, hear: fn(Stream, [u8])) {
   var left = @channels.size * largest_pipe_bytes
   while left > 0 {
-    size = @pass_on()
+    size = @pass_on(hear)
     if size == 0 { return }
     left -= size
   }
 }
 
+// Makes sure that a message of lull's own begins on a new line.
+pub fn Relay.end_line(self) {
+  if @is_mid_line { _ = @write_error("\n") }
+}
+
 // Returns false if the bytes couldn't all be written.
 fn Relay.write(edit self, stream: Stream, bytes: [u8]) -> Bool {
+  if stream == @beside_messages { @is_mid_line = not bytes.ends_with("\n") }
   match stream {
     :output => io.write_stdout(bytes) catch e {
       @loss = if e.reason is :closed { @loss else :reader_left } else { :failed(e) }

@@ -1,26 +1,61 @@
-// Starts the command, and stays with it until it ends.
+// Starts the command, and stays with it until it ends or has to be stopped.
 import exec
 import system
+import tasks
+import ./family { Family }
 import ./relay { Relay }
+import ./watch { Watch }
 
-pub data Job { program: Setting, arguments: List<Text> }
+// The longest single wait, and so about how late a stop can be.
+const tick = 250ms
 
-pub type Ending = exited(u8) | killed(signal: Int)
+// `grace` is the time between SIGTERM and SIGKILL.
+pub data Job { program: Setting, arguments: List<Text>, grace: Duration }
+
+pub type Ending = exited(u8) | killed(signal: Int) | stopped(has_survivors: Bool)
 
 pub data Outcome { ending: Ending, loss: relay.Loss? }
 
 pub type NotStarted = missing | not_runnable | refused(system.FsError)
 
-pub fn run(job: Job) -> Outcome {
+pub fn run(job: Job, edit silences: Watch) -> Outcome {
+  processes = Family.begin()
   child = start(job, relay.wiring())
   var output = Relay.new(child)
   while not Exec.has_ended(child) {
-    output.wait(child, forever)
-    _ = output.pass_on()
+    if silences.is_overdue() {
+      ending = stop(child, processes, edit output, job.grace)
+      return Outcome { ending, loss: output.loss }
+    }
+
+    wait_began = Clock.monotonic()
+    output.wait(child.id(), tick)
+    silences.pass_time(Clock.monotonic() - wait_began)
+    _ = output.pass_on((stream, chunk) => silences.hear(stream, chunk))
+    family.reap_orphans()
   }
 
-  output.drain()
+  output.drain((stream, chunk) => silences.hear(stream, chunk))
   Outcome { ending: collect(child), loss: output.loss }
+}
+
+// What the processes write as they clean up is still passed on. That's done in another task than
+// the stopping, so a reader that has stalled can't put off the kill.
+fn stop(child: exec.Child, processes: Family, edit output: Relay, grace: Duration) -> Ending {
+  end_of_grace = Clock.monotonic() + grace
+  (_, have_ended) = tasks.all(
+    () => {
+      while processes.is_running(child) and Clock.monotonic() < end_of_grace {
+        output.wait(none, family.poll_interval)
+        _ = output.pass_on((_, _) => {})
+      }
+    },
+    () => processes.stop(child, grace),
+  )
+
+  output.drain((_, _) => {})
+  output.end_line()
+  :stopped(not have_ended)
 }
 
 // The command stays in lull's process group, so the terminal treats it as it would without lull: it

@@ -1,0 +1,62 @@
+// Words what lull knows about pauses.
+import ./history { Pause }
+import ./templates
+import ./watch { Line, Watch }
+
+// Says why the command was stopped, and shows its last line beside that line's usual pauses.
+pub fn stall(run: Watch) -> Text {
+  var lines: List<Text> = ["stopped the command after {length(run.silence)} of silence"]
+  for line in run.last_lines { lines.append(about_line(run, line)) }
+  lines.join("\n")
+}
+
+fn about_line(run: Watch, line: Line) -> List<Text> {
+  pauses = run.history.pauses_after(line.template)
+  source = if pauses.size >= run.policy.min_runs {
+    "learned"
+  } else {
+    "the default, until it's been in {run.policy.min_runs.with_noun("good run", "good runs")}"
+  }
+
+  shown = if line.stream is none {
+    "(no output yet)"
+  } else {
+    templates.visible(line.text).utf8_lossy()
+  }
+
+  [
+    "  last line:    {shown}",
+    "  usual pauses: {usual(pauses)}",
+    "  allowance:    {length(run.history.allowance(line.template, run.policy))} ({source})",
+  ]
+}
+
+fn usual(pauses: [Pause]) -> Text {
+  sorted = pauses.sorted()
+  match sorted {
+    [] => "none remembered"
+    [only] => "{length(only)}, in 1 good run"
+    else => "{length(sorted[0])} to {length(sorted[sorted.size - 1])}, "
+      + "typically {length(sorted[sorted.size / 2])}, in {sorted.size} good runs"
+  }
+}
+
+// Writes a length of time as the options take it, without digits that are too fine to matter.
+fn length(time: Duration) -> Text {
+  seconds = time.seconds()
+  if time < 1s {
+    "{time.ms()}ms"
+  } else if time < 1m {
+    "{time.round_down(100ms)}"
+  } else if time < 1h {
+    "{seconds / 60}m{(seconds % 60).zero_pad(2)}s"
+  } else {
+    "{seconds / 3600}h{(seconds / 60 % 60).zero_pad(2)}m"
+  }
+}
+
+expect [0s, 999ms, 1s, 59_999ms, 1m, 605s, 1h, 26h + 90s].map(time => length(time)).join(" ")
+  == "0ms 999ms 1s 59.9s 1m00s 10m05s 1h00m 26h01m"
+
+expect usual([9s, 1s, 2s]) == "1s to 9s, typically 2s, in 3 good runs"
+expect usual([2s]) == "2s, in 1 good run"

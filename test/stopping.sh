@@ -1,0 +1,38 @@
+#!/bin/bash
+# A stop reaches all of the command's processes, and no others.
+set -euo pipefail
+trap 'echo "failed at line $LINENO" >&2' ERR
+export XDG_STATE_HOME=$PWD/state
+
+code_of() { "$@" >out 2>err && echo 0 || echo $?; }
+is_running() { [ -e "/proc/$1" ] && ! grep -q '^State:.Z' "/proc/$1/status"; }
+
+# A child, a daemon in a session of its own, one that ignores SIGTERM, and one that's suspended.
+cat >hang <<'END'
+sleep 60 & echo $! >>pids
+(setsid sleep 60 >/dev/null 2>&1 & echo $! >>pids)
+sh -c 'trap "" TERM; exec sleep 60' & echo $! >>pids
+sh -c 'trap "echo woke up to tidy; exit" TERM; kill -STOP $$' & echo $! >>pids
+echo $$ >>pids
+echo waiting for the database
+wait
+END
+[ "$(code_of "$PROGRAM" -d 2s --grace 2s sh hang)" = 124 ]
+grep -q 'last line: *waiting for the database' err
+grep -q 'woke up to tidy' out
+[ "$(wc -l <pids)" = 5 ]
+for pid in $(cat pids); do
+  if is_running "$pid"; then echo "$pid survived" >&2; exit 1; fi
+done
+
+# Closing its output doesn't get a command out of being watched.
+[ "$(code_of "$PROGRAM" -d 1s sh -c 'exec >&- 2>&-; sleep 60')" = 124 ]
+
+# A child that lull inherited from the shell isn't the command's.
+[ "$(code_of sh -c 'sleep 60 & echo $! >stranger; exec "$PROGRAM" -d 1s sleep 60')" = 124 ]
+is_running "$(cat stranger)"
+kill "$(cat stranger)"
+
+# Orphans that end during the run don't linger as zombies, or pass for the command.
+[ "$(code_of "$PROGRAM" sh -c '(sleep 0.1 & echo $! >orphan); sleep 2
+  [ -e /proc/$(cat orphan) ] || exit 7')" = 7 ]
