@@ -1,4 +1,5 @@
 // What a command's successful runs have taught, and the allowances that follow from it.
+import bytes { Bytes }
 
 // How many runs each template remembers.
 pub const remembered_runs = 50
@@ -35,6 +36,8 @@ pub fn Lesson.note(edit self, template: Str, pause: Pause) {
 pub data Record { pauses: List<Pause> }
 
 pub type History { pub readonly templates: Map<Text, Record> = Map() }
+
+pub History is Bytes { is_saved = true }
 
 pub fn History.new() -> History { History {} }
 

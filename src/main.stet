@@ -1,8 +1,12 @@
 // lull [OPTIONS] COMMAND [ARGUMENT...]
 import cli
-import ./history { History, Pause, Policy }
+import exec
+import io
+import settings
+import ./history { History, Pause, Policy, RunCount }
 import ./messages { say }
 import ./report
+import ./store
 import ./supervisor { Job, NotStarted, Outcome }
 import ./watch { Watch }
 
@@ -12,17 +16,32 @@ const own_failure_code: u8 = 125
 const not_runnable_code: u8 = 126
 const missing_code: u8 = 127
 
+// Only successful runs teach, and nothing else writes a file, apart from the command itself.
+claim before store.teach(_, _, _) {
+  last supervisor.run returned outcome and outcome.ending is :exited(0) and outcome.loss is none
+}
+
+claim never uses files except [files.read, store.teach, exec.start]
+
 // Runs a command, and stops it when it goes quiet for longer than it usually does at that point.
 data Options {
   default: Allowance = 15m,  // the silence allowed after a line with too little history
+  min_runs: RunCount = 3,    // how many good runs a kind of line needs, to be learned
+  slack: Pause = 5s,         // a learned allowance is twice the longest pause, plus this
   grace: Pause = 5s,         // the time between SIGTERM and SIGKILL
+  learn: Bool,               // never stop this run, so that its pauses can be learned
+  name: Text?,               // use the history of this name, whatever the command and folder
+  state: cli.File?,          // keep the histories in this folder
   program: cli.Setting,
   arguments: cli.Rest,
 }
 
 Options is cli.Cli {
   default as "-d --default TIME",
+  slack as "--slack TIME",
   grace as "--grace TIME",
+  name as "-n --name NAME",
+  state as "--state FOLDER",
   program as "COMMAND",
   arguments as "ARGUMENT"
 }
@@ -34,20 +53,57 @@ fn main() -> u8 {
     return if cli.report(e) == 0 { 0 } else { own_failure_code }
   }
 
-  run(options) catch reason { report_not_started(options.program.text(), reason) }
+  run(options) catch e {
+    match e {
+      NotStarted(reason) => report_not_started(options.program.text(), reason)
+      settings.Invalid(cause) => complain(own_failure_code, "{cause}")
+      io.Error(cause) => complain(own_failure_code, "can't tell which folder this is: {cause}")
+    }
+  }
 }
 
 fn run(options: Options) -> u8 {
+  folder = state_folder(options)
+  file_name = store.file_name(subject(options))
+
+  // Trouble with the history is no reason to fail the user's command.
+  known = store.load(folder, file_name) catch e {
+    say("can't read the history, so every line gets the default: {e}")
+    History.new()
+  }
+
   job = Job {
     program: options.program.setting(),
     arguments: options.arguments.texts(),
+    may_stop: not options.learn,
     grace: options.grace,
   }
 
-  var run_watch =
-    Watch.new(History.new(), Policy { default: options.default, min_runs: 3, slack: 5s })
+  policy = Policy { default: options.default, min_runs: options.min_runs, slack: options.slack }
+  var run_watch = Watch.new(known, policy)
   outcome = supervisor.run(job, edit run_watch)
-  conclude(outcome, run_watch)
+  code = conclude(outcome, run_watch)
+  if outcome.ending is :exited(0) and outcome.loss is none {
+    store.teach(folder, file_name, run_watch.finish()) catch e {
+      say("can't remember this run's pauses: {e}")
+    }
+  }
+
+  code
+}
+
+fn state_folder(options: Options) -> Path {
+  options.state?.path()
+    else settings.path("XDG_STATE_HOME/lull")
+    else settings.path("HOME/.local/state/lull")
+    else fail settings.invalid("HOME", "it isn't set, so use --state")
+}
+
+fn subject(options: Options) -> store.Subject {
+  if options.name is some(name) { return :named(name) }
+  var words: List<Text> = [options.program.text()]
+  words.append(options.arguments.texts())
+  :command(io.real_path("."), words)
 }
 
 // Says what went wrong, if anything did, and returns the exit code.

@@ -1,12 +1,19 @@
 // These tests run the real main on a simulated machine, with scripted commands and simulated time.
 // The scripts in test/ use real processes.
 import exec { Script, ScriptStep }
-import server/scenarios { CommandResult, run_command }
+import tasks
+import server/scenarios { CommandResult, read_file, run_command, set_disk_fault, write_file }
 
 with scenarios
 
 fn with_lull(scene: fn()) {
-  scenarios.run(main, autostart: false, files: [("/proc/version", "")], scene)
+  scenarios.run(
+    main,
+    autostart: false,
+    settings: ["HOME=/home/ann"],
+    files: [("/proc/version", "")],
+    scene,
+  )
 }
 
 // Runs lull on a command named build, which takes these steps.
@@ -85,5 +92,108 @@ test "a command that ignores SIGTERM is heard out for the grace period, and then
     expect result.stderr.starts_with("tidying\nlull: stopped")
     expect result.stderr.contains("last line:    a\n")
     expect 13s < Clock.monotonic() - began < 14s
+  })
+}
+
+// A build that pauses for this long in its checks, and then while it links.
+fn build(checking: Duration, linking: Duration) -> List<ScriptStep> {
+  [:stdout("check 1 of 9\n"), :sleep(checking), :stdout("linking out/app\n"), :sleep(linking)]
+}
+
+fn train(options: Str = "") {
+  for checking in [1s, 2s, 1s] {
+    expect run_build(build(checking, 1s), options).exit_code == 0
+  }
+}
+
+// Whether a hang in the checks is caught long before the default.
+fn has_learned(options: Str = "") -> Bool {
+  run_build(build(20s, 0s), options, code: 1).exit_code == 124
+}
+
+test "ten silent minutes are fine while linking, and ten seconds aren't during the checks" {
+  with_lull(() => {
+    for checking in [1s, 2s, 1s] { expect run_build(build(checking, 10m)).exit_code == 0 }
+    expect run_build(build(10s, 10m)) == CommandResult {
+      exit_code: 124,
+      stdout: "check 1 of 9\n",
+      stderr: """
+        lull: stopped the command after 9s of silence
+          last line:    check 1 of 9
+          usual pauses: 1s to 2s, typically 1s, in 3 good runs
+          allowance:    9s (learned)
+
+        """,
+    }
+
+    expect run_build(build(1s, 10m), "-d 10s").exit_code == 0
+  })
+}
+
+test "runs that fail or are stopped teach nothing" {
+  with_lull(() => {
+    for _ in 0..3 {
+      expect run_build(build(1s, 1s), code: 1).exit_code == 1
+      expect run_build(build(1s, 1m), "-d 5s").exit_code == 124
+    }
+
+    expect not has_learned("--min-runs 1")
+    train()
+    expect has_learned()
+    expect not has_learned("--min-runs 4")
+    expect not has_learned("--slack 20s")
+  })
+}
+
+test "--learn lets a step that has become slower finish, and be learned" {
+  with_lull(() => {
+    train()
+    expect run_build(build(1m, 1s)).exit_code == 124
+    expect run_build(build(1m, 1s), "--learn -d 1s").exit_code == 0
+    expect run_build(build(1m, 1s)).exit_code == 0
+  })
+}
+
+test "each command line, name and state folder has its own history" {
+  with_lull(() => {
+    train()
+    expect not has_learned("--name ci") and not has_learned("--state other")
+    Exec.register("build", Script { steps: build(20s, 0s) }, ["all"])
+    expect run_command("build all").exit_code == 0
+
+    train("--name ci")
+    expect run_command("--name ci build all").exit_code == 124
+  })
+}
+
+test "runs at the same time all count" {
+  with_lull(() => {
+    Exec.register("build", Script { steps: build(1s, 1s) })
+    expect tasks.map_index(3, _ => run_command("build").exit_code) == [0, 0, 0]
+    Exec.scripts.clear()
+    expect has_learned()
+  })
+}
+
+test "a damaged history is reported and left alone, and the command still runs" {
+  with_lull(() => {
+    file = "state/{store.file_name(:named("ci"))}"
+    write_file(file, "nonsense")
+    result = run_build([:stdout("a\n")], "--state state --name ci")
+    expect result.exit_code == 0 and result.stdout == "a\n"
+    expect result.stderr.contains("can't read the history")
+    expect result.stderr.contains("can't remember this run's pauses")
+    expect read_file(file) == "nonsense"
+  })
+}
+
+test "a full disk costs the lesson, and not the run or the history" {
+  with_lull(() => {
+    train()
+    set_disk_fault(:full)
+    result = run_build(build(1s, 1s))
+    expect result.exit_code == 0 and result.stderr.contains("can't remember")
+    set_disk_fault(:ok)
+    expect has_learned()
   })
 }

@@ -43,20 +43,21 @@ fn usual(pauses: [Pause]) -> Text {
 
 // Writes a length of time as the options take it, without digits that are too fine to matter.
 fn length(time: Duration) -> Text {
-  seconds = time.seconds()
-  if time < 1s {
+  rounded = (time + 50ms).round_down(100ms)
+  seconds = rounded.seconds()
+  if rounded < 1s {
     "{time.ms()}ms"
-  } else if time < 1m {
-    "{time.round_down(100ms)}"
-  } else if time < 1h {
+  } else if rounded < 1m {
+    "{rounded}"
+  } else if rounded < 1h {
     "{seconds / 60}m{(seconds % 60).zero_pad(2)}s"
   } else {
     "{seconds / 3600}h{(seconds / 60 % 60).zero_pad(2)}m"
   }
 }
 
-expect [0s, 999ms, 1s, 59_999ms, 1m, 605s, 1h, 26h + 90s].map(time => length(time)).join(" ")
-  == "0ms 999ms 1s 59.9s 1m00s 10m05s 1h00m 26h01m"
+expect [0s, 949ms, 998ms, 59_940ms, 59_999ms, 605s, 26h + 90s].map(time => length(time)).join(" ")
+  == "0ms 949ms 1s 59.9s 1m00s 10m05s 26h01m"
 
 expect usual([9s, 1s, 2s]) == "1s to 9s, typically 2s, in 3 good runs"
 expect usual([2s]) == "2s, in 1 good run"

@@ -9,8 +9,14 @@ import ./watch { Watch }
 // The longest single wait, and so about how late a stop can be.
 const tick = 250ms
 
-// `grace` is the time between SIGTERM and SIGKILL.
-pub data Job { program: Setting, arguments: List<Text>, grace: Duration }
+pub data Job {
+  program: Setting,
+  arguments: List<Text>,
+  // If this is false, the command's pauses are only measured.
+  may_stop: Bool,
+  // The time between SIGTERM and SIGKILL.
+  grace: Duration,
+}
 
 pub type Ending = exited(u8) | killed(signal: Int) | stopped(has_survivors: Bool)
 
@@ -21,16 +27,17 @@ pub type NotStarted = missing | not_runnable | refused(system.FsError)
 pub fn run(job: Job, edit silences: Watch) -> Outcome {
   processes = Family.begin()
   child = start(job, relay.wiring())
-  var output = Relay.new(child)
+  var output = Relay.new(child), last_look = Clock.monotonic()
   while not Exec.has_ended(child) {
-    if silences.is_overdue() {
+    if job.may_stop and silences.is_overdue() {
       ending = stop(child, processes, edit output, job.grace)
       return Outcome { ending, loss: output.loss }
     }
 
-    wait_began = Clock.monotonic()
     output.wait(child.id(), tick)
-    silences.pass_time(Clock.monotonic() - wait_began)
+    now = Clock.monotonic()
+    silences.pass_time(now - last_look)
+    last_look = now
     _ = output.pass_on((stream, chunk) => silences.hear(stream, chunk))
     family.reap_orphans()
   }

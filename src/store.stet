@@ -1,0 +1,51 @@
+// Keeps each command's history in a file of its own.
+import bytes
+import codec
+import io
+import sha256
+import ./history { History, Lesson }
+
+// Whose history a run uses.
+pub type Subject = named(Text) | command(working_folder: Text, words: List<Text>)
+
+// The file isn't a history, or is from a later version of lull.
+pub data Unreadable {}
+
+Unreadable is Shown {
+  fn text(self) -> LogLine { "its file is damaged, or is from a later version of lull" }
+}
+
+// A file is named by a hash, since a command line can be long and can hold secrets.
+pub fn file_name(subject: Subject) -> Text {
+  // No argument or path can contain a NUL, so different subjects have different texts.
+  key = match subject {
+    :named(name) => concat(["name", [0], name])
+    :command(working_folder, words) =>
+      concat(["command", [0], working_folder, [0], words.join("\0")])
+  }
+
+  codec.hex(sha256.sha256(key)[..16])
+}
+
+pub fn load(folder: Path, name: Str) -> History {
+  saved = io.read("{folder}/{name}") catch io.Error { reason: :missing, .. } {
+    return History.new()
+  }
+
+  decode(saved)
+}
+
+// Adds the lesson to what the file holds now, since other runs may have ended during this one.
+pub fn teach(folder: Path, name: Str, lesson: Lesson) {
+  io.make_private_folders(folder)
+  io.update_private("{folder}/{name}", contents => {
+    var known = if contents is some(saved) { decode(saved) } else { History.new() }
+    known.learn(lesson)
+    bytes.encode(known)
+  })
+}
+
+fn decode(saved: [u8]) -> History { bytes.try_decode<History>(saved) else fail Unreadable {} }
+
+expect file_name(:command("/a", ["b c"])) != file_name(:command("/a", ["b", "c"]))
+expect file_name(:command("/a", ["make"])) != file_name(:command("/b", ["make"]))
