@@ -84,8 +84,12 @@ fn run(options: Options) -> u8 {
   outcome = supervisor.run(job, edit run_watch)
   code = conclude(outcome, run_watch)
   if outcome.ending is :exited(0) and outcome.loss is none {
-    store.teach(folder, file_name, run_watch.finish()) catch e {
-      say("can't remember this run's pauses: {e}")
+    if outcome.was_held_up {
+      say("this run's pauses weren't learned, since it was suspended or its output had to wait")
+    } else {
+      store.teach(folder, file_name, run_watch.finish()) catch e {
+        say("can't remember this run's pauses: {e}")
+      }
     }
   }
 

@@ -4,10 +4,8 @@ import system
 import tasks
 import ./family { Family }
 import ./relay { Relay }
+import ./stopwatch { Stopwatch, tick }
 import ./watch { Watch }
-
-// The longest single wait, and so about how late a stop can be.
-const tick = 250ms
 
 pub data Job {
   program: Setting,
@@ -20,30 +18,29 @@ pub data Job {
 
 pub type Ending = exited(u8) | killed(signal: Int) | stopped(has_survivors: Bool)
 
-pub data Outcome { ending: Ending, loss: relay.Loss? }
+pub data Outcome { ending: Ending, loss: relay.Loss?, was_held_up: Bool }
 
 pub type NotStarted = missing | not_runnable | refused(system.FsError)
 
 pub fn run(job: Job, edit silences: Watch) -> Outcome {
   processes = Family.begin()
   child = start(job, relay.wiring())
-  var output = Relay.new(child), last_look = Clock.monotonic()
+  var output = Relay.new(child), timer = Stopwatch.new(Clock.monotonic())
   while not Exec.has_ended(child) {
     if job.may_stop and silences.is_overdue() {
       ending = stop(child, processes, edit output, job.grace)
-      return Outcome { ending, loss: output.loss }
+      return Outcome { ending, loss: output.loss, was_held_up: timer.was_held_up }
     }
 
     output.wait(child.id(), tick)
-    now = Clock.monotonic()
-    silences.pass_time(now - last_look)
-    last_look = now
+    silences.pass_time(timer.lap(Clock.monotonic()))
     _ = output.pass_on((stream, chunk) => silences.hear(stream, chunk))
     family.reap_orphans()
   }
 
   output.drain((stream, chunk) => silences.hear(stream, chunk))
-  Outcome { ending: collect(child), loss: output.loss }
+  silences.pass_time(timer.lap(Clock.monotonic()))
+  Outcome { ending: collect(child), loss: output.loss, was_held_up: timer.was_held_up }
 }
 
 // What the processes write as they clean up is still passed on. That's done in another task than
