@@ -3,6 +3,7 @@ import cli
 import exec
 import io
 import settings
+import unix
 import ./history { History, Pause, Policy, RunCount }
 import ./messages { say }
 import ./report
@@ -18,7 +19,10 @@ const missing_code: u8 = 127
 
 // Only successful runs teach, and nothing else writes a file, apart from the command itself.
 claim before store.teach(_, _, _) {
-  last supervisor.run returned outcome and outcome.ending is :exited(0) and outcome.loss is none
+  last supervisor.run returned outcome
+    and outcome.ending is :exited(0)
+    and outcome.loss is none
+    and not outcome.was_interrupted
 }
 
 claim never uses files except [files.read, store.teach, exec.start]
@@ -83,7 +87,7 @@ fn run(options: Options) -> u8 {
   var run_watch = Watch.new(known, policy)
   outcome = supervisor.run(job, edit run_watch)
   code = conclude(outcome, run_watch)
-  if outcome.ending is :exited(0) and outcome.loss is none {
+  if outcome.is_success() {
     if outcome.was_held_up {
       say("this run's pauses weren't learned, since it was suspended or its output had to wait")
     } else {
@@ -114,7 +118,7 @@ fn subject(options: Options) -> store.Subject {
 fn conclude(outcome: Outcome, run_watch: Watch) -> u8 {
   code = match outcome.ending {
     :exited(own_code) => own_code
-    :killed(signal) => u8(128 + signal)
+    :killed(signal) => end_like_command(signal)
     :stopped(has_survivors) => {
       say(report.stall(run_watch))
       if has_survivors { say("some of its processes couldn't be killed") }
@@ -127,6 +131,15 @@ fn conclude(outcome: Outcome, run_watch: Watch) -> u8 {
   }
 
   code
+}
+
+// A shell only breaks out of a loop at Ctrl-C if its command died of the signal.
+fn end_like_command(signal: Int) -> u8 {
+  if unix.SignalKind.of_number(signal) is some(kind) and kind is :int | :term | :hup {
+    Signals.exit_with_signal(kind)
+  }
+
+  u8(128 + signal)
 }
 
 fn report_not_started(program: Str, reason: NotStarted) -> u8 {

@@ -2,7 +2,9 @@
 // The scripts in test/ use real processes.
 import exec { Script, ScriptStep }
 import tasks
-import server/scenarios { CommandResult, read_file, run_command, set_disk_fault, write_file }
+import server/scenarios {
+  CommandResult, read_file, run_command, set_disk_fault, start_command, wait, write_file,
+}
 
 with scenarios
 
@@ -195,5 +197,31 @@ test "a full disk costs the lesson, and not the run or the history" {
     expect result.exit_code == 0 and result.stderr.contains("can't remember")
     set_disk_fault(:ok)
     expect has_learned()
+  })
+}
+
+test "a signal reaches the command, and the run teaches nothing even if it exits with 0" {
+  with_lull(() => {
+    for ignores_signals in [false, true] {
+      Exec.register_once("build", Script { steps: build(2s, 1s), ignores_signals })
+      process = start_command("build")
+      wait(1s)
+      process.signal(:term)
+      expect process.wait_for_exit(1m) == if ignores_signals { 0 } else { 143 }
+    }
+
+    expect Exec.signals == [:term, :term]
+    expect not has_learned("--min-runs 1")
+  })
+}
+
+test "a run whose reader left teaches nothing" {
+  with_lull(() => {
+    Exec.register_once("build", Script { steps: build(2s, 0s), ignores_signals: true })
+    process = start_command("build")
+    wait(1s)
+    process.close_output()
+    expect process.wait_for_exit(1m) == 0
+    expect not has_learned("--min-runs 1")
   })
 }

@@ -1,9 +1,11 @@
 // Starts the command, and stays with it until it ends or has to be stopped.
 import exec
+import sockets
 import system
 import tasks
 import ./family { Family }
 import ./relay { Relay }
+import ./signals
 import ./stopwatch { Stopwatch, tick }
 import ./watch { Watch }
 
@@ -18,47 +20,72 @@ pub data Job {
 
 pub type Ending = exited(u8) | killed(signal: Int) | stopped(has_survivors: Bool)
 
-pub data Outcome { ending: Ending, loss: relay.Loss?, was_held_up: Bool }
+pub data Outcome { ending: Ending, loss: relay.Loss?, was_interrupted: Bool, was_held_up: Bool }
+
+// A command that's interrupted, or whose output is cut off, may exit with 0 without doing its work.
+pub fn Outcome.is_success(self) -> Bool {
+  @ending is :exited(0) and @loss is none and not @was_interrupted
+}
 
 pub type NotStarted = missing | not_runnable | refused(system.FsError)
 
+type Run { child: exec.ChildId, processes: Family, output: Relay, timer: Stopwatch }
+
 pub fn run(job: Job, edit silences: Watch) -> Outcome {
-  processes = Family.begin()
-  child = start(job, relay.wiring())
-  var output = Relay.new(child), timer = Stopwatch.new(Clock.monotonic())
-  while not Exec.has_ended(child) {
-    if job.may_stop and silences.is_overdue() {
-      ending = stop(child, processes, edit output, job.grace)
-      return Outcome { ending, loss: output.loss, was_held_up: timer.was_held_up }
+  sockets.receive_signals(signals.forwarded, queue => {
+    processes = Family.begin()
+    child = start(job, relay.wiring())
+    var current = Run {
+      child: child.id(),
+      processes,
+      output: Relay.new(child),
+      timer: Stopwatch.new(Clock.monotonic()),
     }
 
-    output.wait(child.id(), tick)
-    silences.pass_time(timer.lap(Clock.monotonic()))
-    _ = output.pass_on((stream, chunk) => silences.hear(stream, chunk))
+    // Signals have a task of their own, so that they get through while a write waits for its
+    // reader.
+    (stopped, was_interrupted) =
+      tasks.race(() => current.follow(job, edit silences), () => signals.forward(queue, child))
+    Outcome {
+      ending: stopped else collect(child),
+      loss: current.output.loss,
+      was_interrupted: was_interrupted or signals.has_unread_interruption(queue),
+      was_held_up: current.timer.was_held_up,
+    }
+  })
+}
+
+// Returns none if the command ended without being stopped.
+fn Run.follow(edit self, job: Job, edit silences: Watch) -> Ending? {
+  while not Exec.has_ended(@child) {
+    if job.may_stop and silences.is_overdue() { return @stop(job.grace) }
+    @output.wait(@child, tick)
+    silences.pass_time(@timer.lap(Clock.monotonic()))
+    _ = @output.pass_on((stream, chunk) => silences.hear(stream, chunk))
     family.reap_orphans()
   }
 
-  output.drain((stream, chunk) => silences.hear(stream, chunk))
-  silences.pass_time(timer.lap(Clock.monotonic()))
-  Outcome { ending: collect(child), loss: output.loss, was_held_up: timer.was_held_up }
+  @output.drain((stream, chunk) => silences.hear(stream, chunk))
+  silences.pass_time(@timer.lap(Clock.monotonic()))
+  none
 }
 
 // What the processes write as they clean up is still passed on. That's done in another task than
 // the stopping, so a reader that has stalled can't put off the kill.
-fn stop(child: exec.Child, processes: Family, edit output: Relay, grace: Duration) -> Ending {
+fn Run.stop(edit self, grace: Duration) -> Ending {
   end_of_grace = Clock.monotonic() + grace
   (_, have_ended) = tasks.all(
     () => {
-      while processes.is_running(child) and Clock.monotonic() < end_of_grace {
-        output.wait(none, family.poll_interval)
-        _ = output.pass_on((_, _) => {})
+      while @processes.is_running(@child) and Clock.monotonic() < end_of_grace {
+        @output.wait(none, family.poll_interval)
+        _ = @output.pass_on((_, _) => {})
       }
     },
-    () => processes.stop(child, grace),
+    () => @processes.stop(@child, grace),
   )
 
-  output.drain((_, _) => {})
-  output.end_line()
+  @output.drain((_, _) => {})
+  @output.end_line()
   :stopped(not have_ended)
 }
 

@@ -1,0 +1,66 @@
+// Passes the signals that are sent to lull on to the command.
+import exec
+import io
+import sockets
+import tasks
+import unix { SignalKind }
+import ./stopwatch { tick }
+
+pub const forwarded: List<SignalKind> = [:int, :quit, :term, :hup, :usr1, :usr2]
+
+// After an interruption has ended the command, how long a stalled reader can keep lull waiting.
+const last_output_wait = 2s
+
+// Forwards signals until the task is canceled, and returns whether any of them asked the command to
+// end. It also returns by itself once the command has ended after such a signal.
+pub fn forward(queue: sockets.SignalQueue, child: exec.Child) -> Bool {
+  var is_interrupted = false
+  while not tasks.is_canceled() {
+    if queue.next(wait: if is_interrupted { tick } else { forever }) is some(kind) {
+      if asks_to_end(kind) { is_interrupted = true }
+
+      // This fails if the command has just ended, and then there's nobody to tell.
+      if not came_from_keyboard(kind) { _ = Exec.signal(child, kind, false) }
+    }
+
+    if is_interrupted and Exec.has_ended(child) {
+      _ = tasks.sleep(last_output_wait)
+      break
+    }
+  }
+
+  is_interrupted
+}
+
+// Ctrl-C can end the command before `forward` has had its turn.
+pub fn has_unread_interruption(queue: sockets.SignalQueue) -> Bool {
+  while queue.next(wait: 0s) is some(kind) {
+    if asks_to_end(kind) { return true }
+  }
+
+  false
+}
+
+fn asks_to_end(kind: SignalKind) -> Bool { kind is not :usr1 | :usr2 }
+
+// The terminal sends Ctrl-C and Ctrl-\ to the whole foreground job, so the command has had them
+// already. Many programs would take a second one as an order to skip their cleanup.
+fn came_from_keyboard(kind: SignalKind) -> Bool {
+  if kind is not :int | :quit { return false }
+
+  // If there's no telling, a signal too many is better than one that's lost.
+  stat = io.read("/proc/{Process.pid()}/stat") catch _ { return false }
+  is_in_foreground(stat)
+}
+
+// Reads a process's line of proc_pid_stat(5). Its name is in parentheses, and can hold anything.
+fn is_in_foreground(stat: [u8]) -> Bool {
+  (_, some(fields)) = stat.cut_last(')') else return false
+  [_state, _parent, group, _session, _terminal, foreground_group, ..] =
+    fields.words().list() else return false
+  group == foreground_group
+}
+
+expect is_in_foreground("25 (a) b) R 24 25 24 34816 25 4194304")
+expect not is_in_foreground("25 (lull) R 24 25 24 34816 24 4194304")
+expect not is_in_foreground("25 (lull) R 24 24 15 0 -1 4194304")

@@ -1,0 +1,79 @@
+#!/usr/bin/env python3
+"""Signals and the keyboard reach a real command under lull, once each."""
+import os
+import pty
+import signal
+import subprocess
+import sys
+import time
+
+LULL = os.environ["PROGRAM"]
+os.environ["XDG_STATE_HOME"] = os.path.abspath("state")
+signal.signal(signal.SIGINT, signal.default_int_handler)  # A test runner may have ignored it.
+signal.alarm(60)
+
+# Waits for a signal, and then prints all that come within a second.
+COUNTER = [sys.executable, "-c", """
+import signal
+kinds = [signal.SIGINT, signal.SIGTERM, signal.SIGUSR1]
+signal.pthread_sigmask(signal.SIG_BLOCK, kinds)
+print("ready", flush=True)
+got = [signal.sigwait(kinds)]
+while more := signal.sigtimedwait(kinds, 1):
+    got.append(more.si_signo)
+print("got", [int(number) for number in got])
+"""]
+
+
+def start(*command):
+    return subprocess.Popen([LULL, *command], stdout=subprocess.PIPE, start_new_session=True)
+
+
+def read_until(terminal, text):
+    seen = b""
+    while text not in seen:
+        seen += os.read(terminal, 1)
+    return seen
+
+
+def start_at_terminal(*command):
+    pid, terminal = pty.fork()
+    if pid == 0:
+        os.execv(LULL, [LULL, *command])
+    return pid, terminal
+
+
+# A signal that's sent to lull is forwarded. Only one that asks for no end leaves a lesson.
+for kind in [signal.SIGINT, signal.SIGTERM, signal.SIGUSR1]:
+    lull = start(*COUNTER)
+    assert lull.stdout.readline() == b"ready\n"
+    lull.send_signal(kind)
+    assert lull.stdout.read() == b"got [%d]\n" % kind
+    assert lull.wait() == 0
+    assert kind == signal.SIGUSR1 or not os.path.exists("state")
+
+# lull dies as the command did.
+lull = start("sh", "-c", "echo ready; exec sleep 60")
+lull.stdout.readline()
+lull.send_signal(signal.SIGINT)
+assert lull.wait() == -signal.SIGINT
+
+# A reader that has stalled doesn't keep lull from ending.
+lull = start("yes")
+lull.stdout.readline()
+time.sleep(0.5)
+lull.terminate()
+assert lull.wait() == -signal.SIGTERM
+
+# Ctrl-C arrives once.
+pid, terminal = start_at_terminal(*COUNTER)
+read_until(terminal, b"ready")
+os.write(terminal, b"\x03")
+assert read_until(terminal, b"]").endswith(b"got [2]")
+assert os.waitpid(pid, 0)[1] == 0
+
+# The command can ask for a password.
+pid, terminal = start_at_terminal("sh", "-c", 'read word </dev/tty; echo "[$word]"')
+os.write(terminal, b"secret\n")
+assert read_until(terminal, b"]").endswith(b"[secret]")
+assert os.waitpid(pid, 0)[1] == 0
