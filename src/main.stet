@@ -30,12 +30,13 @@ claim never uses files except [files.read, store.teach, exec.start]
 // Runs a command, and stops it when it goes quiet for longer than it usually does at that point.
 data Options {
   default: Allowance = 15m,  // the silence allowed after a line with too little history
-  min_runs: RunCount = 3,    // how many good runs a kind of line needs, to be learned
-  slack: Pause = 5s,         // a learned allowance is twice the longest pause, plus this
-  grace: Pause = 5s,         // the time between SIGTERM and SIGKILL
-  learn: Bool,               // never stop this run, so that its pauses can be learned
-  name: Text?,               // use the history of this name, whatever the command and folder
-  state: cli.File?,          // keep the histories in this folder
+  min_runs: RunCount = 3,  // how many good runs a kind of line needs, to be learned
+  slack: Pause = 5s,  // a learned allowance is twice the longest pause, plus this
+  grace: Pause = 5s,  // the time between SIGTERM and SIGKILL
+  learn: Bool,  // never stop this run, so that its pauses can be learned
+  pty: Bool,  // give the command a terminal for its output, so that it doesn't buffer it
+  name: Text?,  // use the history of this name, whatever the command and folder
+  state: cli.File?,  // keep the histories in this folder
   program: cli.Setting,
   arguments: cli.Rest,
 }
@@ -68,7 +69,7 @@ fn main() -> u8 {
 
 fn run(options: Options) -> u8 {
   folder = state_folder(options)
-  file_name = store.file_name(subject(options))
+  file_name = store.file_name(subject(options), options.pty)
 
   // Trouble with the history is no reason to fail the user's command.
   known = store.load(folder, file_name) catch e {
@@ -79,6 +80,7 @@ fn run(options: Options) -> u8 {
   job = Job {
     program: options.program.setting(),
     arguments: options.arguments.texts(),
+    has_pty: options.pty,
     may_stop: not options.learn,
     grace: options.grace,
   }
@@ -147,6 +149,7 @@ fn report_not_started(program: Str, reason: NotStarted) -> u8 {
     :missing => complain(missing_code, "{program}: command not found")
     :not_runnable => complain(not_runnable_code, "{program}: not a binary, and has no #! line")
     :refused(cause) => complain(not_runnable_code, "{program}: {cause}")
+    :no_pty(cause) => complain(own_failure_code, "can't open a pseudo-terminal: {cause}")
   }
 }
 

@@ -3,6 +3,7 @@ import exec
 import io
 import net
 import tasks
+import ./pty { Pty }
 import ./watch { Stream }
 
 // The most that's read at once, which is what a pipe holds by default.
@@ -35,14 +36,20 @@ pub data Wiring { output: exec.Stdio, error: exec.Stdio }
 
 // If lull's two streams lead to one place, the command gets one channel for both. Two would lose
 // the order of its writes.
-pub fn wiring() -> Wiring {
+pub fn wiring(terminal: Pty?) -> Wiring {
   is_shared = io.is_same_file("/dev/stdout", "/dev/stderr") catch _ { false }
-  Wiring { output: :pipe, error: if is_shared { :same_as_output } else { :pipe } }
+  Wiring {
+    output: if terminal is some(opened) { :conn(opened.theirs) } else { :pipe },
+    error: if is_shared { :same_as_output } else { :pipe },
+  }
 }
 
-pub fn Relay.new(child: exec.Child) -> Relay {
+pub fn Relay.new(child: exec.Child, terminal: Pty?) -> Relay {
+  // The terminal's output only ends once nobody has the command's side open.
+  if terminal is some(opened) { Net.close(opened.theirs) }
+
   var channels = List<Channel>()
-  if Exec.stream(child, :output) is some(source) {
+  if (terminal?.ours else Exec.stream(child, :output)) is some(source) {
     channels.push(Channel { stream: :output, source })
   }
 

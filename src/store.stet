@@ -15,8 +15,9 @@ Unreadable is Shown {
   fn text(self) -> LogLine { "its file is damaged, or is from a later version of lull" }
 }
 
-// A file is named by a hash, since a command line can be long and can hold secrets.
-pub fn file_name(subject: Subject) -> Text {
+// A file is named by a hash, since a command line can be long and can hold secrets. A command
+// pauses in other places when its output isn't buffered, so runs with a terminal are kept apart.
+pub fn file_name(subject: Subject, has_pty: Bool = false) -> Text {
   // No argument or path can contain a NUL, so different subjects have different texts.
   key = match subject {
     :named(name) => concat(["name", [0], name])
@@ -24,7 +25,8 @@ pub fn file_name(subject: Subject) -> Text {
       concat(["command", [0], working_folder, [0], words.join("\0")])
   }
 
-  codec.hex(sha256.sha256(key)[..16])
+  hash = codec.hex(sha256.sha256(key)[..16])
+  if has_pty { "{hash}-pty" } else { hash }
 }
 
 pub fn load(folder: Path, name: Str) -> History {
@@ -49,3 +51,4 @@ fn decode(saved: [u8]) -> History { bytes.try_decode<History>(saved) else fail U
 
 expect file_name(:command("/a", ["b c"])) != file_name(:command("/a", ["b", "c"]))
 expect file_name(:command("/a", ["make"])) != file_name(:command("/b", ["make"]))
+expect file_name(:named("ci")) != file_name(:named("ci"), has_pty: true)

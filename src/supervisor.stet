@@ -4,6 +4,7 @@ import sockets
 import system
 import tasks
 import ./family { Family }
+import ./pty { Pty }
 import ./relay { Relay }
 import ./signals
 import ./stopwatch { Stopwatch, tick }
@@ -12,6 +13,7 @@ import ./watch { Watch }
 pub data Job {
   program: Setting,
   arguments: List<Text>,
+  has_pty: Bool,
   // If this is false, the command's pauses are only measured.
   may_stop: Bool,
   // The time between SIGTERM and SIGKILL.
@@ -27,18 +29,24 @@ pub fn Outcome.is_success(self) -> Bool {
   @ending is :exited(0) and @loss is none and not @was_interrupted
 }
 
-pub type NotStarted = missing | not_runnable | refused(system.FsError)
+pub type NotStarted = missing | not_runnable | refused(system.FsError) | no_pty(system.FsError)
 
-type Run { child: exec.ChildId, processes: Family, output: Relay, timer: Stopwatch }
+type Run { child: exec.ChildId, processes: Family, terminal: Pty?, output: Relay, timer: Stopwatch }
 
 pub fn run(job: Job, edit silences: Watch) -> Outcome {
   sockets.receive_signals(signals.forwarded, queue => {
     processes = Family.begin()
-    child = start(job, relay.wiring())
+    var terminal: Pty? = none
+    if job.has_pty {
+      terminal = Pty.open() catch cause { fail NotStarted.no_pty(cause) }
+    }
+
+    child = start(job, relay.wiring(terminal))
     var current = Run {
       child: child.id(),
       processes,
-      output: Relay.new(child),
+      terminal,
+      output: Relay.new(child, terminal),
       timer: Stopwatch.new(Clock.monotonic()),
     }
 
@@ -63,6 +71,7 @@ fn Run.follow(edit self, job: Job, edit silences: Watch) -> Ending? {
     silences.pass_time(@timer.lap(Clock.monotonic()))
     _ = @output.pass_on((stream, chunk) => silences.hear(stream, chunk))
     family.reap_orphans()
+    if edit @terminal is some(terminal) { terminal.follow_size(@child) }
   }
 
   @output.drain((stream, chunk) => silences.hear(stream, chunk))

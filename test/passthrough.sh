@@ -36,3 +36,15 @@ printf '\xff' | cmp out
 [ "$(code_of bash -o pipefail -c '"$PROGRAM" yes | head -1')" = 141 ]
 [ "$(code_of sh -c '"$PROGRAM" echo hello >/dev/full')" = 125 ]
 grep -q 'output was lost' err
+
+# A pseudo-terminal changes no bytes either, and gets a program to stop buffering its lines.
+"$PROGRAM" --pty sh -c 'cat a & cat b >&2; wait' >out 2>err
+cmp a out
+cmp b err
+"$PROGRAM" --pty sh -c "$turns" >out 2>&1
+cmp expected out
+buffered='(echo linking; sleep 60) | grep linking'
+[ "$(code_of "$PROGRAM" -d 1s sh -c "$buffered")" = 124 ]
+grep -q 'no output yet' err
+[ "$(code_of "$PROGRAM" -d 1s --pty sh -c "$buffered")" = 124 ]
+grep -q 'last line: *linking' err

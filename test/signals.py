@@ -1,10 +1,13 @@
 #!/usr/bin/env python3
 """Signals and the keyboard reach a real command under lull, once each."""
+import fcntl
 import os
 import pty
 import signal
+import struct
 import subprocess
 import sys
+import termios
 import time
 
 LULL = os.environ["PROGRAM"]
@@ -76,4 +79,16 @@ assert os.waitpid(pid, 0)[1] == 0
 pid, terminal = start_at_terminal("sh", "-c", 'read word </dev/tty; echo "[$word]"')
 os.write(terminal, b"secret\n")
 assert read_until(terminal, b"]").endswith(b"[secret]")
+assert os.waitpid(pid, 0)[1] == 0
+
+# With --pty, the command's terminal follows the size of the real one.
+pid, terminal = start_at_terminal("--pty", sys.executable, "-c", """
+import os, signal
+signal.pthread_sigmask(signal.SIG_BLOCK, [signal.SIGWINCH])
+print("ready")
+while tuple(os.get_terminal_size()) != (132, 50):
+    signal.sigwait([signal.SIGWINCH])
+""")
+read_until(terminal, b"ready")
+fcntl.ioctl(terminal, termios.TIOCSWINSZ, struct.pack("HHHH", 50, 132, 0, 0))
 assert os.waitpid(pid, 0)[1] == 0
