@@ -17,7 +17,8 @@ const own_failure_code: u8 = 125
 const not_runnable_code: u8 = 126
 const missing_code: u8 = 127
 
-// Only successful runs teach, and nothing else writes a file, apart from the command itself.
+// Only successful runs teach, and nothing else writes a file, apart from the programs that lull
+// starts.
 claim before store.teach(_, _, _) {
   last supervisor.run returned outcome
     and outcome.ending is :exited(0)
@@ -25,7 +26,7 @@ claim before store.teach(_, _, _) {
     and not outcome.was_interrupted
 }
 
-claim never uses files except [files.read, store.teach, exec.start]
+claim never uses files except [files.read, store.teach, exec.start, exec.start_detached]
 
 // Runs a command, and stops it when it goes quiet for longer than it usually does at that point.
 data Options {

@@ -3,6 +3,7 @@ import exec
 import io
 import net
 import tasks
+import ./messages { say }
 import ./pty { Pty }
 import ./watch { Stream }
 
@@ -102,6 +103,31 @@ pub fn Relay.drain(edit self, hear: fn(Stream, [u8])) {
     if size == 0 { return }
     left -= size
   }
+}
+
+// A process that the command left running, such as a server, may still have a channel open. lull
+// shouldn't wait for it, and closing the channel would lose its output and kill it at its next
+// write. So a cat takes the channel over, and ends when that does.
+pub fn Relay.hand_over(self) {
+  for channel in @channels {
+    if not @start_cat(channel) {
+      say("the output of processes that were left running will be lost")
+    }
+  }
+}
+
+fn Relay.start_cat(self, channel: Channel) -> Bool {
+  options = exec.Start {
+    input: :conn(channel.source),
+    input_permit: exec.any_input(),
+    output: match channel.stream {
+      :output => :inherit
+      :error => :conn(@standard_error else return false)
+    },
+    group: :new_session,
+  }
+
+  exec.start_detached("cat", options) is :started(_)
 }
 
 // Makes sure that a message of lull's own begins on a new line.

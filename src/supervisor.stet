@@ -54,6 +54,7 @@ pub fn run(job: Job, edit silences: Watch) -> Outcome {
     // reader.
     (stopped, was_interrupted) =
       tasks.race(() => current.follow(job, edit silences), () => signals.forward(queue, child))
+    if stopped is none { current.output.hand_over() }
     Outcome {
       ending: stopped else collect(child),
       loss: current.output.loss,
