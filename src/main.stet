@@ -17,8 +17,7 @@ const own_failure_code: u8 = 125
 const not_runnable_code: u8 = 126
 const missing_code: u8 = 127
 
-// Only successful runs teach, and nothing else writes a file, apart from the programs that lull
-// starts.
+// Only successful runs teach.
 claim before store.teach(_, _, _) {
   last supervisor.run returned outcome
     and outcome.ending is :exited(0)
@@ -26,7 +25,14 @@ claim before store.teach(_, _, _) {
     and not outcome.was_interrupted
 }
 
-claim never uses files except [files.read, store.teach, exec.start, exec.start_detached]
+// lull itself changes a file in no other way, apart from --forget.
+claim never uses files except [
+  files.read,
+  store.teach,
+  store.forget,
+  exec.start,
+  exec.start_detached,
+]
 
 // Runs a command, and stops it when it goes quiet for longer than it usually does at that point.
 data Options {
@@ -38,9 +44,11 @@ data Options {
   pty: Bool,  // give the command a terminal for its output, so that it doesn't buffer it
   name: Text?,  // use the history of this name, whatever the command and folder
   state: cli.File?,  // keep the histories in this folder
+  show: Bool,  // print what has been learned, and run nothing
+  forget: Bool,  // erase what has been learned, and run nothing
   program: cli.Setting,
   arguments: cli.Rest,
-}
+} where not (show and forget), "--show and --forget can't go together"
 
 Options is cli.Cli {
   default as "-d --default TIME",
@@ -59,23 +67,21 @@ fn main() -> u8 {
     return if cli.report(e) == 0 { 0 } else { own_failure_code }
   }
 
-  run(options) catch e {
-    match e {
-      NotStarted(reason) => report_not_started(options.program.text(), reason)
-      settings.Invalid(cause) => complain(own_failure_code, "{cause}")
-      io.Error(cause) => complain(own_failure_code, "can't tell which folder this is: {cause}")
-    }
-  }
+  dispatch(options) catch e { complain(own_failure_code, "{e}") }
 }
 
-fn run(options: Options) -> u8 {
+fn dispatch(options: Options) -> u8 {
   folder = state_folder(options)
   file_name = store.file_name(subject(options), options.pty)
+  policy = Policy { default: options.default, min_runs: options.min_runs, slack: options.slack }
+  if options.show {
+    io.write_stdout(report.overview(store.load(folder, file_name), policy))
+    return 0
+  }
 
-  // Trouble with the history is no reason to fail the user's command.
-  known = store.load(folder, file_name) catch e {
-    say("can't read the history, so every line gets the default: {e}")
-    History.new()
+  if options.forget {
+    store.forget(folder, file_name)
+    return 0
   }
 
   job = Job {
@@ -86,7 +92,16 @@ fn run(options: Options) -> u8 {
     grace: options.grace,
   }
 
-  policy = Policy { default: options.default, min_runs: options.min_runs, slack: options.slack }
+  run(job, policy, folder, file_name) catch reason { report_not_started(job.program, reason) }
+}
+
+fn run(job: Job, policy: Policy, folder: Path, file_name: Str) -> u8 {
+  // Trouble with the history is no reason to fail the user's command.
+  known = store.load(folder, file_name) catch e {
+    say("can't read the history, so every line gets the default: {e}")
+    History.new()
+  }
+
   var run_watch = Watch.new(known, policy)
   outcome = supervisor.run(job, edit run_watch)
   code = conclude(outcome, run_watch)

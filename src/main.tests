@@ -1,9 +1,11 @@
 // These tests run the real main on a simulated machine, with scripted commands and simulated time.
 // The scripts in test/ use real processes.
+import bytes
 import exec { Script, ScriptStep }
 import tasks
 import server/scenarios {
-  CommandResult, read_file, run_command, set_disk_fault, start_command, wait, write_file,
+  CommandResult, read_file, read_file_bytes, run_command, set_disk_fault, start_command, wait,
+  write_file,
 }
 
 with scenarios
@@ -186,6 +188,10 @@ test "a damaged history is reported and left alone, and the command still runs" 
     expect result.stderr.contains("can't read the history")
     expect result.stderr.contains("can't remember this run's pauses")
     expect read_file(file) == "nonsense"
+
+    expect run_command("--state state --name ci --show build").exit_code == 125
+    expect run_command("--state state --name ci --forget build") == CommandResult {}
+    expect run_build([], "--state state --name ci") == CommandResult {}
   })
 }
 
@@ -223,5 +229,45 @@ test "a run whose reader left teaches nothing" {
     process.close_output()
     expect process.wait_for_exit(1m) == 0
     expect not has_learned("--min-runs 1")
+  })
+}
+
+test "--show prints what has been learned, and --forget erases it" {
+  with_lull(() => {
+    train()
+    expect run_build([:stdout("\tnew 'step'\n"), :sleep(3s)]).exit_code == 0
+    expect run_command("--show build") == CommandResult {
+      stdout: """
+        ALLOWANCE         USUAL PAUSES                               AFTER
+        5s                2ms to 2ms, typically 2ms, in 4 good runs  (the start)
+        9s                1s to 2s, typically 1s, in 3 good runs     check * of *
+        7s                1s to 1s, typically 1s, in 3 good runs     linking *
+        15m00s (default)  3s, in 1 good run                          new *
+
+        """,
+    }
+
+    for _ in 0..2 { expect run_command("--forget build") == CommandResult {} }
+    expect run_command("--show build").stdout == "Nothing has been learned about this command.\n"
+    expect Exec.calls.size == 4
+    expect run_command("--show --forget build").exit_code == 125
+  })
+}
+
+// How many runs the history has, or none if it can't be read.
+fn remembered_run_count() -> Int? {
+  saved = try read_file_bytes("state/{store.file_name(:named("ci"))}")
+  (try bytes.try_decode<History>(saved)).pauses_after("linking *").size
+}
+
+test "after a crash or a disk fault, the history is the old one or the new one" {
+  with_lull(() => {
+    Exec.register("build", Script { steps: build(0s, 0s) })
+    expect run_command("--state state --name ci build").exit_code == 0
+    simulate(() => { _ = run_command("--state state --name ci build") })
+    count = remembered_run_count() else panic("the history is damaged")
+    expect count is 1 | 2
+    expect run_command("--state state --name ci build").exit_code == 0
+    expect remembered_run_count() == count + 1
   })
 }

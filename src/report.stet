@@ -1,5 +1,6 @@
 // Words what lull knows about pauses.
-import ./history { Pause }
+import unicode
+import ./history { History, Pause, Policy }
 import ./templates
 import ./watch { Line, Watch }
 
@@ -29,6 +30,23 @@ fn about_line(run: Watch, line: Line) -> List<Text> {
     "  usual pauses: {usual(pauses)}",
     "  allowance:    {length(run.history.allowance(line.template, run.policy))} ({source})",
   ]
+}
+
+// Lists each template with its allowance and its usual pauses, in the order they first appeared.
+pub fn overview(known: History, policy: Policy) -> Text {
+  if known.templates.is_empty() { return "Nothing has been learned about this command.\n" }
+
+  var rows: List<List<Text>> = [["ALLOWANCE", "USUAL PAUSES", "AFTER"]]
+  for template, record in known.templates {
+    allowance = length(known.allowance(template, policy))
+    rows.push([
+      if record.pauses.size >= policy.min_runs { allowance } else { "{allowance} (default)" },
+      usual(record.pauses),
+      if template == watch.start_template { "(the start)" } else { template },
+    ])
+  }
+
+  unicode.format_table(rows, [])
 }
 
 fn usual(pauses: [Pause]) -> Text {

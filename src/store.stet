@@ -12,7 +12,9 @@ pub type Subject = named(Text) | command(working_folder: Text, words: List<Text>
 pub data Unreadable {}
 
 Unreadable is Shown {
-  fn text(self) -> LogLine { "its file is damaged, or is from a later version of lull" }
+  fn text(self) -> LogLine {
+    "the history's file is damaged, or is from a later version of lull"
+  }
 }
 
 // A file is named by a hash, since a command line can be long and can hold secrets. A command
@@ -46,6 +48,8 @@ pub fn teach(folder: Path, name: Str, lesson: Lesson) {
     bytes.encode(known)
   })
 }
+
+pub fn forget(folder: Path, name: Str) { io.remove("{folder}/{name}") }
 
 fn decode(saved: [u8]) -> History { bytes.try_decode<History>(saved) else fail Unreadable {} }
 
