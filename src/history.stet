@@ -4,6 +4,11 @@ import bytes { Bytes }
 // How many runs each template remembers.
 pub const remembered_runs = 50
 
+// Output that's full of names which masking doesn't catch has a new template on every line. Past
+// this many, only the templates that come before a notable pause are worth their memory.
+pub const many_templates = 10_000
+const notable_pause = 1s
+
 pub type Pause = Duration where it >= 0s
 pub type RunCount = Int where 1 <= it <= remembered_runs
 
@@ -23,19 +28,33 @@ pub type Lesson { pub readonly longest: Map<Text, Pause> = Map() }
 pub fn Lesson.new() -> Lesson { Lesson {} }
 
 pub fn Lesson.note(edit self, template: Str, pause: Pause) {
-  claim @longest.get(template) == max(pause, (old @longest).get(template) else 0s)
+  claim if old @longest.has(template)
+      or old @longest.size < many_templates
+      or pause >= notable_pause {
+    @longest.get(template) == max(pause, (old @longest).get(template) else 0s)
+  }
+
   claim every other: Text {
     other == template or @longest.get(other) == (old @longest).get(other)
+  }
+
+  // A pause that's skipped is shorter than any that could add its template later.
+  if @longest.size >= many_templates and pause < notable_pause and not @longest.has(template) {
+    return
   }
 
   edit longest = @longest.get_or_insert(template, pause)
   longest = max(longest, pause)
 }
 
-// One pause for each of the latest runs that had the template, oldest first.
-pub data Record { pauses: List<Pause> }
+pub data Record {
+  // One pause for each of the latest runs that had the template, oldest first.
+  pauses: List<Pause>,
+  // The number of the latest of those runs.
+  last_run: Size,
+}
 
-pub type History { pub readonly templates: Map<Text, Record> = Map() }
+pub type History { pub readonly templates: Map<Text, Record> = Map(), run_count: Size = 0 }
 
 pub History is Bytes { is_saved = true }
 
@@ -67,9 +86,23 @@ pub fn History.allowance(self, template: Str, policy: Policy) -> Duration {
 
 // Adds what a successful run has taught.
 pub fn History.learn(edit self, lesson: Lesson) {
+  @run_count += 1
   for template, pause in lesson.longest {
-    @templates.get_or_insert(template, Record { pauses: [] }).add(pause)
+    edit record = @templates.get_or_insert(template, Record { pauses: [], last_run: 0 })
+    record.add(pause)
+    record.last_run = @run_count
   }
+
+  if @templates.size > many_templates { @make_room() }
+}
+
+// Forgets the templates that are least likely to matter. They go back to the default.
+fn History.make_room(edit self) {
+  this_run = @run_count
+  @templates.retain((_, record) => {
+    is_notable = record.pauses.any(pause => pause >= notable_pause)
+    record.last_run > this_run - if is_notable { remembered_runs } else { 1 }
+  })
 }
 
 fn Record.add(edit self, pause: Pause) {

@@ -41,6 +41,33 @@ test "a pause is remembered for 50 runs that have its template" {
   expect history.pauses_after("link") == [9m]
 }
 
+// A run with more templates than there's room for, between a quick step and a slow one.
+fn noisy_lesson(run: Int) -> Lesson {
+  var lesson = Lesson.new()
+  lesson.note("check", 1ms)
+  for name in 0..2 * many_templates { lesson.note("name {run} {name}", 999ms) }
+  lesson.note("check", 2ms)
+  lesson.note("link", 1s)
+  lesson
+}
+
+test "endless new templates don't fill memory, or crowd out the steps that matter" {
+  var history = History.new()
+  history.learn_run([("rare and slow", 9m), ("rare and quick", 0s)])
+  for run in 0..3 { history.learn(noisy_lesson(run)) }
+  expect history.templates.size == many_templates + 2
+  expect history.pauses_after("check") == [2ms, 2ms, 2ms]
+  expect history.pauses_after("link") == [1s, 1s, 1s]
+  expect history.pauses_after("rare and slow") == [9m]
+  expect history.pauses_after("rare and quick").is_empty()
+
+  for _ in 0..46 { history.learn_run([]) }
+  expect history.pauses_after("rare and slow") == [9m]
+  history.learn_run([])
+  history.learn(noisy_lesson(3))
+  expect history.pauses_after("rare and slow").is_empty()
+}
+
 type Kind = check | compile | link
 
 test "matches a simple model" (runs: List<List<(Kind, u16)>>, kind: Kind) {
