@@ -86,8 +86,20 @@ pub fn History.allowance(self, template: Str, policy: Policy) -> Duration {
 
 // Adds what a successful run has taught.
 pub fn History.learn(edit self, lesson: Lesson) {
+  // Each of the run's pauses is remembered, however many templates there are.
+  claim every template, pause in lesson.longest {
+    @templates.has(template) and @templates[template].pauses.last() == pause
+  }
+
   @run_count += 1
   for template, pause in lesson.longest {
+    invariant every done, its_pause in lesson.longest {
+      _rest.has(done)
+        or (@templates.get(done) is some(updated)
+          and updated.last_run == @run_count
+          and updated.pauses.last() == its_pause)
+    }
+
     edit record = @templates.get_or_insert(template, Record { pauses: [], last_run: 0 })
     record.add(pause)
     record.last_run = @run_count
@@ -98,6 +110,10 @@ pub fn History.learn(edit self, lesson: Lesson) {
 
 // Forgets the templates that are least likely to matter. They go back to the default.
 fn History.make_room(edit self) {
+  claim every template, record in old @templates {
+    if record.last_run == @run_count { @templates.get(template) == record }
+  }
+
   this_run = @run_count
   @templates.retain((_, record) => {
     is_notable = record.pauses.any(pause => pause >= notable_pause)

@@ -34,6 +34,8 @@ pub type NotStarted = missing | not_runnable | refused(system.FsError) | no_pty(
 type Run { child: exec.ChildId, processes: Family, terminal: Pty?, output: Relay, timer: Stopwatch }
 
 pub fn run(job: Job, edit silences: Watch) -> Outcome {
+  claim never uses Family.stop except [Run.follow]
+
   sockets.receive_signals(signals.forwarded, queue => {
     processes = Family.begin()
     var terminal: Pty? = none
@@ -66,6 +68,9 @@ pub fn run(job: Job, edit silences: Watch) -> Outcome {
 
 // Returns none if the command ended without being stopped.
 fn Run.follow(edit self, job: Job, edit silences: Watch) -> Ending? {
+  // The command is only stopped for a silence that's overdue, and never under --learn.
+  claim before Run.stop(_, _) { job.may_stop and last Watch.is_overdue returned true }
+
   while not Exec.has_ended(@child) {
     if job.may_stop and silences.is_overdue() { return @stop(job.grace) }
     @output.wait(@child, tick)

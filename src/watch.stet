@@ -90,7 +90,20 @@ pub fn Watch.allowance(self) -> Duration {
   longest
 }
 
-pub fn Watch.is_overdue(self) -> Bool { @silence > @allowance() }
+pub fn Watch.is_overdue(self) -> Bool {
+  claim result
+    == (@silence > 0s
+      and every line in @last_lines { @silence > @history.allowance(line.template, @policy) })
+
+  // A silence is never overdue if a good run had one as long after this learned kind of line.
+  claim every line in @last_lines {
+    if result and @history.templates.get(line.template) is some(record) {
+      record.pauses.size < @policy.min_runs or every pause in record.pauses { pause < @silence }
+    }
+  }
+
+  @silence > @allowance()
+}
 
 // Returns what the run has to teach, which includes the pause between its last line and its end.
 pub fn Watch.finish(take self) -> Lesson {
