@@ -144,11 +144,11 @@ fn conclude(outcome: Outcome, run_watch: Watch) -> u8 {
     }
   }
 
-  if outcome.loss is some(:failed(cause)) {
-    return complain(own_failure_code, "output was lost: {cause}")
+  match outcome.loss {
+    some(:failed(cause)) => complain(own_failure_code, "output was lost: {cause}")
+    some(:on_standard_error) => if code == 0 { own_failure_code } else { code }
+    some(:reader_left) | none => code
   }
-
-  code
 }
 
 // A shell only breaks out of a loop at Ctrl-C if its command died of the signal.

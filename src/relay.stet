@@ -29,8 +29,9 @@ pub type Relay {
   pub readonly loss: Loss? = none,
 }
 
-// A reader that has had enough, as `head` does, isn't an error.
-pub type Loss = reader_left | failed(io.Error)
+// A reader that has had enough, as `head` does, isn't an error. On standard error there's no
+// telling that from a full disk.
+pub type Loss = reader_left | failed(io.Error) | on_standard_error
 
 // Where the command's standard output and standard error are to go.
 pub data Wiring { output: exec.Stdio, error: exec.Stdio }
@@ -144,7 +145,7 @@ fn Relay.write(edit self, stream: Stream, bytes: [u8]) -> Bool {
       return false
     }
     :error => if not @write_error(bytes) {
-      @loss = @loss else :reader_left
+      if @loss is not some(:failed(_)) { @loss = :on_standard_error }
       return false
     }
   }

@@ -36,6 +36,7 @@ printf '\xff' | cmp out
 [ "$(code_of bash -o pipefail -c '"$PROGRAM" yes | head -1')" = 141 ]
 [ "$(code_of sh -c '"$PROGRAM" echo hello >/dev/full')" = 125 ]
 grep -q 'output was lost' err
+[ "$(code_of sh -c '"$PROGRAM" sh -c "echo hello >&2" 2>/dev/full')" = 125 ]
 
 # A pseudo-terminal changes no bytes either, and gets a program to stop buffering its lines.
 "$PROGRAM" --pty sh -c 'cat a & cat b >&2; wait' >out 2>err
