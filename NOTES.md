@@ -19,3 +19,41 @@
    shown the last line beside its usual pauses.
 6. Time that I spend with the job suspended, or not reading its output, isn't held against it.
 7. A crash, or two runs at once, never damages or loses what was learned.
+
+## Other rules
+Lines and pauses
+- Any output on either stream ends a silence. Waiting for the user to type is silence.
+- The start of a run is a template of its own, and the pause between the last line and the exit counts.
+- A line counts before it has ended, and a carriage return ends one. A blank line leaves the line
+  before it in force. Colors don't count, and nor does anything after a line's first 512 bytes.
+- If the two streams' latest lines came within 50 ms, both are the last line. The pause is remembered
+  for both, the larger allowance applies, and the report shows both.
+- A stop can come up to a quarter of a second after the allowance runs out.
+
+Learning
+- A run teaches nothing if lull got SIGINT, SIGQUIT, SIGTERM or SIGHUP, or couldn't write all the
+  output, even if the command exits with 0.
+- Nor does it if lull was suspended or kept waiting by its reader for over 1.25 s at a stretch, and
+  lull says so. Such a stretch counts as at most 0.3 s of silence.
+- Runs with `--pty` have a separate history.
+- Past 10,000 templates in a run, a new one is only remembered if a pause of 1 s or more follows it.
+  A history with over 10,000 forgets those that weren't in the latest run, unless they have such a
+  pause and were in one of the last 50.
+- If a history can't be read or saved, lull says so, and the command runs and keeps its exit code. A
+  damaged file is left alone until `--forget`.
+- A history holds the unmasked words of the output, so only its owner can read it.
+
+The command
+- If lull's standard output and error lead to one place, the command's share a pipe and keep their
+  order. Otherwise `--pty` is only for standard output.
+- If output can't be written, the command gets a broken pipe. Unless standard output's reader just
+  left, lull doesn't then exit with 0.
+- SIGINT, SIGQUIT, SIGTERM, SIGHUP, SIGUSR1 and SIGUSR2 are forwarded to the command itself. The
+  first two aren't while lull is a terminal's foreground job, since the keyboard sends them to both.
+  Any other signal that's sent to the whole process group can reach the command twice.
+- Once such an interruption has ended the command, a stalled reader gets 2 s more.
+- lull ends when the command does. Processes that it left running aren't stopped or watched, and a
+  `cat` carries their output on.
+- A process that lull's user may not signal, as under sudo, survives a stop, and lull says so.
+- The command doesn't get variables whose names begin with `STET_`, which the runtime holds back. A
+  script needs a `#!` line.
