@@ -51,11 +51,12 @@ command can't be run, and 127 if it wasn't found. NOTES.md has the finer rules.
 - A template with too little history gets exactly the default. A learned allowance is twice its
   longest remembered pause plus the slack, and so is never below that pause.
 - The command is only stopped after the measured silence was found to be past the allowance of its
-  last line's template, and never under `--learn`.
+  last line's template.
 - A lesson is only saved for a run that was reported as exiting with 0, with no interruption and no
   lost output. Adding it to a history keeps each of its pauses as that template's newest.
 
-The rest is only tested: masking, which line counts as the last, measuring time, noticing how a run
-ended, that output passes through byte for byte, that a stop happens and reaches every process,
-signals, and that histories survive crashes and runs at the same time. The tests in src/ use a
-simulated machine, and the scripts in test/ use real processes and terminals.
+The rest is only tested: the options, masking, which line counts as the last, measuring time, noticing
+how a run ended, which old pauses are forgotten, that output passes through byte for byte, that a stop
+happens and reaches every process, signals, and that histories survive crashes and runs at the same
+time. The tests in src/ use a simulated machine, and the scripts in test/ use real processes and
+terminals.

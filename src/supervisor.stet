@@ -34,7 +34,9 @@ pub type NotStarted = missing | not_runnable | refused(system.FsError) | no_pty(
 type Run { child: exec.ChildId, processes: Family, terminal: Pty?, output: Relay, timer: Stopwatch }
 
 pub fn run(job: Job, edit silences: Watch) -> Outcome {
-  claim never uses Family.stop except [Run.follow]
+  // Every stop goes through the check in `follow`.
+  claim never uses Family.stop except [Run.stop]
+  claim never uses Run.stop except [Run.follow]
 
   sockets.receive_signals(signals.forwarded, queue => {
     processes = Family.begin()
