@@ -39,8 +39,10 @@ Learning
 - Past 10,000 templates in a run, a new one is only remembered if a pause of 1 s or more follows it.
   A history with over 10,000 forgets those that weren't in the latest run, unless they have such a
   pause and were in one of the last 50.
-- If a history can't be read or saved, lull says so, and the command runs and keeps its exit code. A
-  damaged file is left alone until `--forget`.
+- If a history can't be found, read or saved, lull says so, and the command runs and keeps its exit
+  code. It can't be found with no home folder and no `--state`, or in a deleted working folder with no
+  `--name`. `--show` and `--forget` then exit with 125.
+- A damaged file is left alone until `--forget`.
 - A history holds the unmasked words of the output, so only its owner can read it.
 
 The command

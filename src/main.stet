@@ -7,7 +7,7 @@ import unix
 import ./history { History, Pause, Policy, RunCount }
 import ./messages { say }
 import ./report
-import ./store
+import ./store { Location }
 import ./supervisor { Job, NotStarted, Outcome }
 import ./watch { Watch }
 
@@ -18,7 +18,7 @@ const not_runnable_code: u8 = 126
 const missing_code: u8 = 127
 
 // Only successful runs teach.
-claim before store.teach(_, _, _) {
+claim before store.teach(_, _) {
   last supervisor.run returned outcome
     and outcome.ending is :exited(0)
     and outcome.loss is none
@@ -71,16 +71,22 @@ fn main() -> u8 {
 }
 
 fn dispatch(options: Options) -> u8 {
-  folder = state_folder(options)
-  file_name = store.file_name(subject(options), options.pty)
+  // Whatever becomes of the history, the command is run, once, and keeps its exit code.
+  claim if not options.show and not options.forget { succeeds and supervisor.run.calls.size == 1 }
+  claim every supervisor.run(_, _) returned outcome {
+    if outcome.ending is :exited(code) and outcome.loss is none | some(:reader_left) {
+      succeeds and result == code
+    }
+  }
+
   policy = Policy { default: options.default, min_runs: options.min_runs, slack: options.slack }
   if options.show {
-    io.write_stdout(report.overview(store.load(folder, file_name), policy))
+    io.write_stdout(report.overview(store.load(locate(options)), policy))
     return 0
   }
 
   if options.forget {
-    store.forget(folder, file_name)
+    store.forget(locate(options))
     return 0
   }
 
@@ -92,30 +98,43 @@ fn dispatch(options: Options) -> u8 {
     grace: options.grace,
   }
 
-  run(job, policy, folder, file_name) catch reason { report_not_started(job.program, reason) }
-}
-
-fn run(job: Job, policy: Policy, folder: Path, file_name: Str) -> u8 {
   // Trouble with the history is no reason to fail the user's command.
-  known = store.load(folder, file_name) catch e {
-    say("can't read the history, so every line gets the default: {e}")
-    History.new()
+  location: Location? = locate(options) catch e {
+    say("can't find the history, so every line gets the default and nothing is learned: {e}")
+    none
   }
 
-  var run_watch = Watch.new(known, policy)
+  run(job, policy, location) catch reason { report_not_started(job.program, reason) }
+}
+
+fn run(job: Job, policy: Policy, location: Location?) -> u8 {
+  var run_watch = Watch.new(recall(location), policy)
   outcome = supervisor.run(job, edit run_watch)
   code = conclude(outcome, run_watch)
-  if outcome.is_success() {
+  if outcome.is_success() and location is some(found) {
     if outcome.was_held_up {
       say("this run's pauses weren't learned, since it was suspended or its output had to wait")
     } else {
-      store.teach(folder, file_name, run_watch.finish()) catch e {
+      store.teach(found, run_watch.finish()) catch e {
         say("can't remember this run's pauses: {e}")
       }
     }
   }
 
   code
+}
+
+fn recall(location: Location?) -> History {
+  found = location else return History.new()
+  store.load(found) catch e {
+    say("can't read the history, so every line gets the default: {e}")
+    History.new()
+  }
+}
+
+// This fails if there's no home folder, or the working folder has been deleted.
+fn locate(options: Options) -> Location {
+  Location { folder: state_folder(options), name: store.file_name(subject(options), options.pty) }
 }
 
 fn state_folder(options: Options) -> Path {

@@ -195,6 +195,26 @@ test "a damaged history is reported and left alone, and the command still runs" 
   })
 }
 
+test "with no home folder, the command still runs, is watched and keeps its exit code" {
+  scenarios.run(main, autostart: false, settings: [], files: [("/proc/version", "")], () => {
+    for code in [0, 3] {
+      expect run_build([:stdout("hi\n")], code: code) == CommandResult {
+        exit_code: u8(code),
+        stdout: "hi\n",
+        stderr: "lull: can't find the history, so every line gets the default and nothing is "
+          + "learned: HOME: it isn't set, so use --state\n",
+      }
+    }
+
+    expect run_build([:sleep(11s)], "-d 10s").exit_code == 124
+    expect run_build([], "--state state") == CommandResult {}
+
+    // These are about nothing but the history.
+    expect run_command("--show build").exit_code == 125
+    expect run_command("--forget build").exit_code == 125
+  })
+}
+
 test "a full disk costs the lesson, and not the run or the history" {
   with_lull(() => {
     train()

@@ -8,6 +8,11 @@ import ./history { History, Lesson }
 // Whose history a run uses.
 pub type Subject = named(Text) | command(working_folder: Text, words: List<Text>)
 
+// Where a history is kept. `name` comes from `file_name`.
+pub data Location { folder: Path, name: Text }
+
+fn Location.path(self) -> Path { "{@folder}/{@name}" }
+
 // The file isn't a history, or is from a later version of lull.
 pub data Unreadable {}
 
@@ -31,25 +36,23 @@ pub fn file_name(subject: Subject, has_pty: Bool = false) -> Text {
   if has_pty { "{hash}-pty" } else { hash }
 }
 
-pub fn load(folder: Path, name: Str) -> History {
-  saved = io.read("{folder}/{name}") catch io.Error { reason: :missing, .. } {
-    return History.new()
-  }
+pub fn load(location: Location) -> History {
+  saved = io.read(location.path()) catch io.Error { reason: :missing, .. } { return History.new() }
 
   decode(saved)
 }
 
 // Adds the lesson to what the file holds now, since other runs may have ended during this one.
-pub fn teach(folder: Path, name: Str, lesson: Lesson) {
-  io.make_private_folders(folder)
-  io.update_private("{folder}/{name}", contents => {
+pub fn teach(location: Location, lesson: Lesson) {
+  io.make_private_folders(location.folder)
+  io.update_private(location.path(), contents => {
     var known = if contents is some(saved) { decode(saved) } else { History.new() }
     known.learn(lesson)
     bytes.encode(known)
   })
 }
 
-pub fn forget(folder: Path, name: Str) { io.remove("{folder}/{name}") }
+pub fn forget(location: Location) { io.remove(location.path()) }
 
 fn decode(saved: [u8]) -> History { bytes.try_decode<History>(saved) else fail Unreadable {} }
 
