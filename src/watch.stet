@@ -32,19 +32,31 @@ pub type Watch {
   unfinished: [List<u8>; 2] = [[], []],
   lesson: Lesson = Lesson.new(),
 }
+  // There's always a last line, so a claim about every one of them is about something.
+  claim not @last_lines.is_empty()
+
+  // A whole run is judged by the history and the choices that it began with.
+  claim every method { identical(@history, old @history) and @policy == old @policy }
 
 pub fn Watch.new(take known: History, policy: Policy) -> Watch {
+  claim identical(result.history, known) and result.policy == policy and result.silence == 0s
+
   start = Line { stream: none, text: [], template: start_template, heard_at: 0s }
   Watch { history: known, policy, last_lines: [start] }
 }
 
 pub fn Watch.pass_time(edit self, time: Pause) {
+  claim @silence == old @silence + time and @last_lines == old @last_lines
+
   @silence += time
   @elapsed += time
 }
 
-// Any output ends a silence. A line counts from its first bytes, as "Linking..." has to.
+// A line counts from its first bytes, as "Linking..." has to.
 pub fn Watch.hear(edit self, stream: Stream, chunk: [u8]) {
+  // Any output ends a silence.
+  claim @silence == 0s
+
   @end_silence()
 
   var rest = chunk
@@ -101,6 +113,9 @@ pub fn Watch.is_overdue(self) -> Bool {
       record.pauses.size < @policy.min_runs or every pause in record.pauses { pause < @silence }
     }
   }
+
+  // Nor is one that's within both the default and the slack, whatever came before it.
+  claim if result { @silence > min(@policy.default, @policy.slack) }
 
   @silence > @allowance()
 }
