@@ -25,9 +25,27 @@ pub data Policy {
 // longest stops a thousand quick lines from pushing out the one slow line of their kind.
 pub type Lesson { pub readonly longest: Map<Text, Pause> = Map() }
 
+// Whether it teaches a pause at least this long after the template. The exception is NOTES.md's,
+// for a quick line that first came when there was no room left.
+pub spec fn Lesson.covers(self, template: Str, pause: Duration) -> Bool {
+  if @longest.get(template) is some(longest) {
+    pause <= longest
+  } else {
+    @longest.size >= 10_000 and pause < 1s
+  }
+}
+
+pub spec fn Lesson.covers_all_of(self, earlier: Lesson) -> Bool {
+  every template: Text, pause: Duration {
+    if earlier.covers(template, pause) { @covers(template, pause) }
+  }
+}
+
 pub fn Lesson.new() -> Lesson { Lesson {} }
 
 pub fn Lesson.note(edit self, template: Str, pause: Pause) {
+  claim @covers(template, pause) and @covers_all_of(old self)
+
   claim if old @longest.has(template)
       or old @longest.size < many_templates
       or pause >= notable_pause {

@@ -38,6 +38,33 @@ pub type Watch {
   // A whole run is judged by the history and the choices that it began with.
   claim every method { identical(@history, old @history) and @policy == old @policy }
 
+  // No pause is ever dropped.
+  claim every pub method { @keeps_pauses_of(old self) }
+
+// Whether a pause this long after the template is in the lesson, or is part of the present silence.
+pub spec fn Watch.has_seen(self, template: Str, pause: Duration) -> Bool {
+  @lesson.covers(template, pause) or (pause <= @silence and @is_after(template))
+}
+
+pub spec fn Watch.is_after(self, template: Str) -> Bool {
+  any line in @last_lines { line.template == template }
+}
+
+pub spec fn Watch.keeps_pauses_of(self, earlier: Watch) -> Bool {
+  every template: Text, pause: Duration {
+    if earlier.has_seen(template, pause) { @has_seen(template, pause) }
+  }
+}
+
+// Whether each pause in `lesson` is one that this run has had after that template.
+spec fn Watch.accounts_for(self, lesson: Lesson) -> Bool {
+  every template, pause in lesson.longest {
+    pause == 0s
+      or @lesson.longest.get(template) == pause
+      or (pause == @silence and @is_after(template))
+  }
+}
+
 pub fn Watch.new(take known: History, policy: Policy) -> Watch {
   claim identical(result.history, known) and result.policy == policy and result.silence == 0s
 
@@ -57,10 +84,18 @@ pub fn Watch.hear(edit self, stream: Stream, chunk: [u8]) {
   // Any output ends a silence.
   claim @silence == 0s
 
+  // That silence goes into the lesson, for the lines that came before it and for no others.
+  claim every line in old @last_lines { @lesson.covers(line.template, old @silence) }
+  claim @lesson.covers_all_of(old @lesson)
+  claim (old self).accounts_for(@lesson)
+
   @end_silence()
 
+  spec ended = @lesson
   var rest = chunk
   while not rest.is_empty() {
+    invariant @lesson.covers_all_of(ended)
+
     end = rest.find_in(line_ends) else rest.size
     edit line = @unfinished[Int(stream)]
     line.extend(rest[..end].first_items(max_line_bytes - line.size))
@@ -72,6 +107,8 @@ pub fn Watch.hear(edit self, stream: Stream, chunk: [u8]) {
 }
 
 fn Watch.end_silence(edit self) {
+  claim @keeps_pauses_of(old self)
+
   for line in @last_lines { @lesson.note(line.template, @silence) }
   @silence = 0s
 }
@@ -79,6 +116,8 @@ fn Watch.end_silence(edit self) {
 // Makes the stream's current line the last one. A blank line says nothing about what the command is
 // doing, so the line before it stays in force.
 fn Watch.follow_line(edit self, stream: Stream) {
+  claim @lesson.covers_all_of(old @lesson)
+
   text = @unfinished[Int(stream)]
   template = templates.template_of(text)
   if template.is_empty() { return }
@@ -122,6 +161,13 @@ pub fn Watch.is_overdue(self) -> Bool {
 
 // Returns what the run has to teach, which includes the pause between its last line and its end.
 pub fn Watch.finish(take self) -> Lesson {
+  // The lesson has every pause that the run went through, and makes none up.
+  claim every template: Text, pause: Duration {
+    if (old self).has_seen(template, pause) { result.covers(template, pause) }
+  }
+
+  claim (old self).accounts_for(result)
+
   @end_silence()
   @lesson
 }
