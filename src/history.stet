@@ -104,18 +104,17 @@ pub fn History.allowance(self, template: Str, policy: Policy) -> Duration {
 
 // Adds what a successful run has taught.
 pub fn History.learn(edit self, lesson: Lesson) {
-  // Each of the run's pauses is remembered, however many templates there are.
-  claim every template, pause in lesson.longest {
-    @templates.has(template) and @templates[template].pauses.last() == pause
-  }
+  claim @has_learned(old self, lesson)
 
   @run_count += 1
   for template, pause in lesson.longest {
     invariant every done, its_pause in lesson.longest {
-      _rest.has(done)
-        or (@templates.get(done) is some(updated)
-          and updated.last_run == @run_count
-          and updated.pauses.last() == its_pause)
+      _rest.has(done) or @has_added(old self, done, its_pause)
+    }
+
+    invariant every other: Text {
+      (lesson.longest.has(other) and not _rest.has(other))
+        or @templates.get(other) == (old @templates).get(other)
     }
 
     edit record = @templates.get_or_insert(template, Record { pauses: [], last_run: 0 })
@@ -123,13 +122,57 @@ pub fn History.learn(edit self, lesson: Lesson) {
     record.last_run = @run_count
   }
 
+  prove @templates.size == (old self).size_with(lesson)
   if @templates.size > many_templates { @make_room() }
+}
+
+// Whether this is `earlier` with the lesson added, and nothing lost.
+pub spec fn History.has_learned(self, earlier: History, lesson: Lesson) -> Bool {
+  // Each of the run's pauses is remembered, however many templates there are.
+  has_new = every template, pause in lesson.longest { @has_added(earlier, template, pause) }
+
+  // Any other template is left as it was, unless there's no room and it's one that can be spared.
+  has_old = every other: Text {
+    lesson.longest.has(other)
+      or @templates.get(other) == earlier.templates.get(other)
+      or (not @templates.has(other)
+        and earlier.size_with(lesson) > 10_000
+        and earlier.templates.get(other) is some(record)
+        and not record.matters_at(@run_count))
+  }
+
+  has_new and has_old and @run_count == earlier.run_count + 1
+}
+
+// Whether the template has the last 49 pauses that it had in `earlier`, and then this run's.
+spec fn History.has_added(self, earlier: History, template: Str, pause: Pause) -> Bool {
+  @templates.get(template) is some(record)
+    and record.last_run == @run_count
+    and if earlier.templates.get(template) is some(before) {
+      record.pauses == before.pauses.last_items(49) + [pause]
+    } else {
+      record.pauses == [pause]
+    }
+}
+
+// How many templates there are between the two.
+spec fn History.size_with(self, lesson: Lesson) -> Int {
+  @templates.size + lesson.longest.keys().count(template => not @templates.has(template))
+}
+
+// NOTES.md's rule for the templates that even a full history keeps.
+spec fn Record.matters_at(self, run: Int) -> Bool {
+  @last_run >= run or (@last_run > run - 50 and any pause in @pauses { pause >= 1s })
 }
 
 // Forgets the templates that are least likely to matter. They go back to the default.
 fn History.make_room(edit self) {
-  claim every template, record in old @templates {
-    if record.last_run == @run_count { @templates.get(template) == record }
+  claim every template: Text {
+    if (old @templates).get(template) is some(record) and record.matters_at(@run_count) {
+      @templates.get(template) == record
+    } else {
+      not @templates.has(template)
+    }
   }
 
   this_run = @run_count

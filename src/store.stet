@@ -44,12 +44,32 @@ pub fn load(location: Location) -> History {
 
 // Adds the lesson to what the file holds now, since other runs may have ended during this one.
 pub fn teach(location: Location, lesson: Lesson) {
+  // The file is only changed by one update, which takes turns with other runs and is all or
+  // nothing.
+  claim never uses files except [io.make_private_folders, io.update_private]
+  claim io.update_private.calls.size <= 1 and if succeeds { io.update_private returned _ }
+
   io.make_private_folders(location.folder)
   io.update_private(location.path(), contents => {
+    // What's saved reads back, with the run's pauses added to those that the file had. A file that
+    // can't be read isn't replaced.
+    claim if held_in(contents) is some(earlier) {
+      succeeds and any later: History {
+        bytes.spells(result, later) and later.has_learned(earlier, lesson)
+      }
+    } else {
+      fails
+    }
+
     var known = if contents is some(saved) { decode(saved) } else { History.new() }
     known.learn(lesson)
     bytes.encode(known)
   })
+}
+
+// The history that a file holds, or none if it's damaged. A missing file holds an empty one.
+spec fn held_in(contents: [u8]?) -> History? {
+  if contents is some(saved) { bytes.try_decode<History>(saved) } else { History.new() }
 }
 
 pub fn forget(location: Location) { io.remove(location.path()) }
