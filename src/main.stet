@@ -17,12 +17,13 @@ const own_failure_code: u8 = 125
 const not_runnable_code: u8 = 126
 const missing_code: u8 = 127
 
-// Only successful runs teach.
+// Only successful runs teach, and only if lull wasn't suspended or kept waiting.
 claim before store.teach(_, _) {
   last supervisor.run returned outcome
     and outcome.ending is :exited(0)
     and outcome.loss is none
     and not outcome.was_interrupted
+    and not outcome.was_held_up
 }
 
 // lull itself changes a file in no other way, apart from --forget.

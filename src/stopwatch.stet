@@ -12,12 +12,21 @@ const longest_lap = tick + 50ms
 // After a longer gap, output may have been waiting for so long that its pauses can't be trusted.
 const longest_harmless_gap = tick + 1s
 
-pub type Stopwatch { last_look: MonotonicTime, pub readonly was_held_up: Bool = false }
+pub type Stopwatch { pub readonly last_look: MonotonicTime, pub readonly was_held_up: Bool = false }
 
 pub fn Stopwatch.new(now: MonotonicTime) -> Stopwatch { Stopwatch { last_look: now } }
 
 // Returns how much of the time since the last lap counts as silence.
 pub fn Stopwatch.lap(edit self, now: MonotonicTime) -> Pause {
+  // No time is counted that hasn't passed, or counted twice.
+  claim result <= now - old @last_look and @last_look == now
+
+  // A hold-up counts for at most 0.3 s, and any shorter lap counts in full.
+  claim result == min(now - old @last_look, 300ms)
+
+  // One of over 1.25 s is noticed, and isn't forgotten.
+  claim @was_held_up == (old @was_held_up or now - old @last_look > 1250ms)
+
   gap = now - @last_look
   @last_look = now
   if gap > longest_harmless_gap { @was_held_up = true }

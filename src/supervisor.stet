@@ -38,6 +38,13 @@ pub fn run(job: Job, edit silences: Watch) -> Outcome {
   claim never uses Family.stop except [Run.stop]
   claim never uses Run.stop except [Run.follow]
 
+  claim before Stopwatch.new(began) { Clock.monotonic returned began }
+
+  // A hold-up at any point in the run is reported.
+  claim if succeeds {
+    every Stopwatch.lap(timer, _) returned _ { result.was_held_up or not timer.was_held_up }
+  }
+
   sockets.receive_signals(signals.forwarded, queue => {
     processes = Family.begin()
     var terminal: Pty? = none
@@ -73,11 +80,32 @@ fn Run.follow(edit self, job: Job, edit silences: Watch) -> Ending? {
   // The command is only stopped for a silence that's overdue, and never under --learn.
   claim before Run.stop(_, _) { job.may_stop and last Watch.is_overdue returned true }
 
+  // The stopwatch goes by the clock, and only what it measures is counted.
+  claim before Stopwatch.lap(_, now) { last Clock.monotonic returned now }
+  claim before Watch.pass_time(_, time) { last Stopwatch.lap returned time }
+  claim before Run.stop(run, _) {
+    run.timer.last_look == old @timer.last_look or Clock.monotonic returned run.timer.last_look
+  }
+
+  // The overdue silence is no longer than the time since the start, or since any look that
+  // found output.
+  claim before Run.stop(run, _) {
+    last Watch.is_overdue(judged) returned _
+      and judged.silence <= old silences.silence + (run.timer.last_look - old @timer.last_look)
+      and every Run.look(then, _) returned size {
+        size == 0 or judged.silence <= run.timer.last_look - then.timer.last_look
+      }
+  }
+
   while not Exec.has_ended(@child) {
+    invariant silences.silence <= old silences.silence + (@timer.last_look - old @timer.last_look)
+    invariant every Run.look(then, _) returned size {
+      size == 0 or silences.silence <= @timer.last_look - then.timer.last_look
+    }
+
     if job.may_stop and silences.is_overdue() { return @stop(job.grace) }
     @output.wait(@child, tick)
-    silences.pass_time(@timer.lap(Clock.monotonic()))
-    _ = @output.pass_on((stream, chunk) => silences.hear(stream, chunk))
+    _ = @look(edit silences)
     family.reap_orphans()
     if edit @terminal is some(terminal) { terminal.follow_size(@child) }
   }
@@ -85,6 +113,16 @@ fn Run.follow(edit self, job: Job, edit silences: Watch) -> Ending? {
   @output.drain((stream, chunk) => silences.hear(stream, chunk))
   silences.pass_time(@timer.lap(Clock.monotonic()))
   none
+}
+
+// Counts the time since the last look, and then passes on any output. Returns how many bytes came.
+fn Run.look(edit self, edit silences: Watch) -> Int {
+  // Output ends the silence. With none, the whole lap is added to it.
+  claim last Stopwatch.lap returned lap
+    and silences.silence == if result == 0 { old silences.silence + lap } else { 0s }
+
+  silences.pass_time(@timer.lap(Clock.monotonic()))
+  @output.pass_on((stream, chunk) => silences.hear(stream, chunk))
 }
 
 // What the processes write as they clean up is still passed on. That's done in another task than
