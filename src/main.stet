@@ -26,6 +26,15 @@ claim before store.teach(_, _) {
     and not outcome.was_held_up
 }
 
+// What it teaches is every pause that its watch saw.
+claim before store.teach(_, lesson) {
+  any supervisor.run(_, run_watch) returned _ {
+    every template: Text, pause: Duration {
+      if run_watch.has_seen(template, pause) { lesson.covers(template, pause) }
+    }
+  }
+}
+
 // lull itself changes a file in no other way, apart from --forget.
 claim never uses files except [
   files.read,
@@ -79,6 +88,28 @@ fn dispatch(options: Options) -> u8 {
       succeeds and result == code
     }
   }
+
+  // A stop is always explained, and never passes for success.
+  claim after supervisor.run(_, _) returned outcome {
+    if outcome.ending is :stopped(_) {
+      report.stall called
+        and succeeds
+        and (result == 124 or result == 125 and outcome.loss is some(:failed(_)))
+    }
+  }
+
+  // The run is judged by the user's own choices, and by the history that was read.
+  claim before supervisor.run(job, run_watch) {
+    job.may_stop == not options.learn
+      and run_watch.policy.default == options.default
+      and run_watch.policy.min_runs == options.min_runs
+      and run_watch.policy.slack == options.slack
+      and run_watch.silence == 0s
+      and every store.load(_) returned known { identical(run_watch.history, known) }
+      and (store.load returned _ or run_watch.history.templates.is_empty())
+  }
+
+  claim before store.forget(_) { options.forget }
 
   policy = Policy { default: options.default, min_runs: options.min_runs, slack: options.slack }
   if options.show {

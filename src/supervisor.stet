@@ -38,9 +38,23 @@ pub fn run(job: Job, edit silences: Watch) -> Outcome {
   claim never uses Family.stop except [Run.stop]
   claim never uses Run.stop except [Run.follow]
 
-  claim before Stopwatch.new(began) { Clock.monotonic returned began }
+  // Otherwise the command only gets the signals that are forwarded, and news of a terminal's size.
+  claim never uses Exec.signal except [Family.stop, signals.forward, Pty.follow_size]
+  claim never uses ProcessControl.signal_exact except [Family.stop]
 
-  // A hold-up at any point in the run is reported.
+  // A stop is reported as one, and nothing else is.
+  claim if succeeds { (result.ending is :stopped(_)) == (Family.stop called) }
+
+  // An exit code that's reported is the command's own.
+  claim if succeeds and result.ending is :exited(code) {
+    any exec.wait_for_end(_) returned :exited(own_code) { code == own_code }
+  }
+
+  // The watch is left with every pause that was counted.
+  claim has_every_pause(silences)
+
+  // The stopwatch starts from the clock, and a hold-up at any point in the run is reported.
+  claim before Stopwatch.new(began) { Clock.monotonic returned began }
   claim if succeeds {
     every Stopwatch.lap(timer, _) returned _ { result.was_held_up or not timer.was_held_up }
   }
@@ -75,10 +89,43 @@ pub fn run(job: Job, edit silences: Watch) -> Outcome {
   })
 }
 
+// Whether it has each pause that the calls so far have counted.
+spec fn has_every_pause(silences: Watch) -> Bool {
+  every Watch.pass_time(then, _) returned _ { silences.keeps_pauses_of(then) }
+}
+
 // Returns none if the command ended without being stopped.
 fn Run.follow(edit self, job: Job, edit silences: Watch) -> Ending? {
   // The command is only stopped for a silence that's overdue, and never under --learn.
   claim before Run.stop(_, _) { job.may_stop and last Watch.is_overdue returned true }
+
+  // The watch is judged as the latest look left it, and is then kept as it is for the report.
+  claim before Watch.is_overdue(judged) {
+    if Run.look called {
+      last Run.look(_, latest) returned _ and identical(judged, latest)
+    } else {
+      identical(judged, old silences)
+    }
+  }
+
+  claim if result is not none {
+    last Watch.is_overdue(judged) returned _ and identical(silences, judged)
+  }
+
+  // The history and the user's choices are those that the watch came with.
+  claim before Watch.is_overdue(judged) {
+    identical(judged.history, old silences.history) and judged.policy == old silences.policy
+  }
+
+  // The silence is checked between any two looks, no wait for output is longer than a quarter of a
+  // second, and a silence that's overdue is never let go.
+  claim before Run.look(_, _) {
+    not job.may_stop or after Run.look(_, _) returned _ { Watch.is_overdue called }
+  }
+
+  claim before Run.look(_, _) { not Watch.is_overdue returned true }
+  claim before Relay.wait(_, _, limit) { limit <= 250ms }
+  claim not Watch.is_overdue returned true or Family.stop called
 
   // The stopwatch goes by the clock, and only what it measures is counted.
   claim before Stopwatch.lap(_, now) { last Clock.monotonic returned now }
@@ -97,7 +144,11 @@ fn Run.follow(edit self, job: Job, edit silences: Watch) -> Ending? {
       }
   }
 
+  claim has_every_pause(silences)
+  claim every Stopwatch.lap(timer, _) returned _ { @timer.was_held_up or not timer.was_held_up }
+
   while not Exec.has_ended(@child) {
+    invariant has_every_pause(silences)
     invariant silences.silence <= old silences.silence + (@timer.last_look - old @timer.last_look)
     invariant every Run.look(then, _) returned size {
       size == 0 or silences.silence <= @timer.last_look - then.timer.last_look
@@ -110,8 +161,7 @@ fn Run.follow(edit self, job: Job, edit silences: Watch) -> Ending? {
     if edit @terminal is some(terminal) { terminal.follow_size(@child) }
   }
 
-  @output.drain((stream, chunk) => silences.hear(stream, chunk))
-  silences.pass_time(@timer.lap(Clock.monotonic()))
+  @hear_out(edit silences)
   none
 }
 
@@ -120,9 +170,28 @@ fn Run.look(edit self, edit silences: Watch) -> Int {
   // Output ends the silence. With none, the whole lap is added to it.
   claim last Stopwatch.lap returned lap
     and silences.silence == if result == 0 { old silences.silence + lap } else { 0s }
+  claim silences.keeps_pauses_of(old silences) and has_every_pause(silences)
 
   silences.pass_time(@timer.lap(Clock.monotonic()))
-  @output.pass_on((stream, chunk) => silences.hear(stream, chunk))
+  spec counted = silences
+  @output.pass_on((stream, chunk) => {
+    invariant silences.keeps_pauses_of(counted)
+
+    silences.hear(stream, chunk)
+  })
+}
+
+// Passes on what the command left when it ended, and counts the time since the last look.
+fn Run.hear_out(edit self, edit silences: Watch) {
+  claim silences.keeps_pauses_of(old silences) and has_every_pause(silences)
+
+  @output.drain((stream, chunk) => {
+    invariant silences.keeps_pauses_of(old silences)
+
+    silences.hear(stream, chunk)
+  })
+
+  silences.pass_time(@timer.lap(Clock.monotonic()))
 }
 
 // What the processes write as they clean up is still passed on. That's done in another task than
