@@ -16,6 +16,9 @@ const largest_pipe_bytes = 1 << 20
 // One stream on its way from the command.
 type Channel { stream: Stream, source: net.ConnId }
 
+// What one read of a channel gave, which is empty if nothing had come.
+data Chunk { stream: Stream, bytes: List<u8>, is_last: Bool }
+
 pub type Relay {
   // The channels that haven't ended yet.
   channels: List<Channel>,
@@ -28,6 +31,8 @@ pub type Relay {
   // Set once some output couldn't be written.
   pub readonly loss: Loss? = none,
 }
+  // A loss is never forgotten.
+  claim every method { old @loss is none or @loss is not none }
 
 // A reader that has had enough, as `head` does, isn't an error. On standard error there's no
 // telling that from a full disk.
@@ -73,19 +78,46 @@ pub fn Relay.wait(self, child: exec.ChildId?, limit: Duration) {
   }
 }
 
+// All that has been read from one of the command's streams, in order.
+pub spec fn received(stream: Stream) -> [u8] {
+  Channel.read.calls.flat_map(call => {
+    if call.result is some(chunk) and chunk.stream == stream { chunk.bytes } else { [] }
+  })
+}
+
+// All that has been written to standard error. A Relay only ever uses one of the two ways.
+spec fn sent_to_error(relay: Relay) -> [u8] {
+  if relay.standard_error is none {
+    Stderr.write.calls.flat_map(call => call.args.bytes)
+  } else {
+    Net.write.calls.flat_map(call => call.args.bytes)
+  }
+}
+
 // Passes on one chunk from each channel that has any, and returns how many bytes that was.
 pub fn Relay.pass_on(edit self, hear: fn(Stream, [u8])) -> Int {
-  var total = 0, chunk = List<u8>()
+  // Unless a loss is noted, each stream gets just the bytes that were read for it, in order.
+  claim if @loss is none { io.printed() == received(:output) }
+  claim if @loss is none { sent_to_error(self) == received(:error) }
+  claim result == received(:output).size + received(:error).size
+
+  // Every channel is read, and is kept until it has ended or a loss has been noted.
+  claim every channel in old @channels {
+    any Channel.read(source) returned chunk {
+      source == channel and (@channels.has(channel) or chunk.is_last or @loss is not none)
+    }
+  }
+
+  var total = 0
   for channel in replace(edit @channels, []) {
-    chunk.clear()
-    chunk.reserve(chunk_bytes)
-    is_open = Net.read_some(channel.source, edit chunk, chunk_bytes) is :ok(_)
-    total += chunk.size
-    if not chunk.is_empty() { hear(channel.stream, chunk) }
+    chunk = channel.read()
+    total += chunk.bytes.size
+    if not chunk.bytes.is_empty() { hear(chunk.stream, chunk.bytes) }
+    is_written = chunk.bytes.is_empty() or @write(chunk.stream, chunk.bytes)
 
     // Closing a channel whose output can't be written gives the command the broken pipe that it
     // would have had without lull.
-    if is_open and (chunk.is_empty() or @write(channel.stream, chunk)) {
+    if is_written and not chunk.is_last {
       @channels.push(channel)
     } else {
       Net.close(channel.source)
@@ -93,6 +125,23 @@ pub fn Relay.pass_on(edit self, hear: fn(Stream, [u8])) -> Int {
   }
 
   total
+}
+
+fn Channel.read(self) -> Chunk {
+  // The chunk is just what one read of this channel gave.
+  claim Net.read_some.calls.size == 1 and result.stream == @stream
+  claim before Net.read_some(source, into, most) {
+    source == @source and into.is_empty() and most > 0
+  }
+
+  claim every Net.read_some(_, into, _) returned status {
+    result.bytes == into and result.is_last == (status is not :ok(_))
+  }
+
+  var bytes = List<u8>()
+  bytes.reserve(chunk_bytes)
+  is_open = Net.read_some(@source, edit bytes, chunk_bytes) is :ok(_)
+  Chunk { stream: @stream, bytes, is_last: not is_open }
 }
 
 // Passes on what the command left in the channels when it ended. This has a bound because a process
