@@ -6,6 +6,7 @@ import settings
 import unix
 import ./history { History, Pause, Policy, RunCount }
 import ./messages { say }
+import ./relay
 import ./report
 import ./store { Location }
 import ./supervisor { Job, NotStarted, Outcome }
@@ -43,6 +44,13 @@ claim never uses files except [
   exec.start,
   exec.start_detached,
 ]
+
+// The command's output has one way through, and nothing else goes to standard output but --help and
+// --show.
+claim never uses Net.read except [relay.Channel.read]
+claim never uses relay.Channel.read except [relay.Relay.pass_on]
+claim never uses Stdout except [relay.Relay.pass_on, cli.read, cli.report, show]
+claim never uses Net.write except [relay.Relay.pass_on, relay.Relay.end_line]
 
 // Runs a command, and stops it when it goes quiet for longer than it usually does at that point.
 data Options {
@@ -89,6 +97,11 @@ fn dispatch(options: Options) -> u8 {
     }
   }
 
+  // Lost output never passes for success, unless standard output's reader just left.
+  claim every supervisor.run(_, _) returned outcome {
+    outcome.loss is none | some(:reader_left) or (succeeds and result != 0)
+  }
+
   // A stop is always explained, and never passes for success.
   claim after supervisor.run(_, _) returned outcome {
     if outcome.ending is :stopped(_) {
@@ -109,11 +122,12 @@ fn dispatch(options: Options) -> u8 {
       and (store.load returned _ or run_watch.history.templates.is_empty())
   }
 
+  claim before show(_, _) { options.show and supervisor.run never called }
   claim before store.forget(_) { options.forget }
 
   policy = Policy { default: options.default, min_runs: options.min_runs, slack: options.slack }
   if options.show {
-    io.write_stdout(report.overview(store.load(locate(options)), policy))
+    show(locate(options), policy)
     return 0
   }
 
@@ -137,6 +151,10 @@ fn dispatch(options: Options) -> u8 {
   }
 
   run(job, policy, location) catch reason { report_not_started(job.program, reason) }
+}
+
+fn show(location: Location, policy: Policy) {
+  io.write_stdout(report.overview(store.load(location), policy))
 }
 
 fn run(job: Job, policy: Policy, location: Location?) -> u8 {

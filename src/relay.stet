@@ -52,6 +52,25 @@ pub fn wiring(terminal: Pty?) -> Wiring {
 }
 
 pub fn Relay.new(child: exec.Child, terminal: Pty?) -> Relay {
+  // Each of the command's pipes, and the terminal, is carried to the stream that it stands for.
+  claim every Exec.stream(_, kind) returned source {
+    if source is some(pipe) {
+      result.channels.has(Channel {
+        stream: if kind is :error { :error } else { :output },
+        source: pipe,
+      })
+    }
+  }
+
+  claim Exec.stream(child, :error) called
+  claim if terminal is some(opened) {
+    result.channels.has(Channel { stream: :output, source: opened.ours })
+  } else {
+    Exec.stream(child, :output) called
+  }
+
+  claim before Net.close(closed) { terminal is some(opened) and closed == opened.theirs }
+
   // The terminal's output only ends once nobody has the command's side open.
   if terminal is some(opened) { Net.close(opened.theirs) }
 
@@ -85,6 +104,15 @@ pub spec fn received(stream: Stream) -> [u8] {
   })
 }
 
+// Whether a loss has been noted, or else standard output has had just what was read for it and no
+// write to either stream has failed. That covers the calls since it was `earlier`.
+pub spec fn Relay.is_faithful(self, earlier: Relay) -> Bool {
+  @loss is not none
+    or (earlier.loss is none
+      and io.printed() == received(:output)
+      and Relay.write never returned false)
+}
+
 // All that has been written to standard error. A Relay only ever uses one of the two ways.
 spec fn sent_to_error(relay: Relay) -> [u8] {
   if relay.standard_error is none {
@@ -97,8 +125,14 @@ spec fn sent_to_error(relay: Relay) -> [u8] {
 // Passes on one chunk from each channel that has any, and returns how many bytes that was.
 pub fn Relay.pass_on(edit self, hear: fn(Stream, [u8])) -> Int {
   // Unless a loss is noted, each stream gets just the bytes that were read for it, in order.
-  claim if @loss is none { io.printed() == received(:output) }
+  claim @is_faithful(old self)
   claim if @loss is none { sent_to_error(self) == received(:error) }
+  claim if @loss is none {
+    (every Net.write(_, _) returned status { status is :sent })
+      and every Stderr.write(_) returned status { status is :done }
+  }
+
+  // The count is 0 only if nothing came.
   claim result == received(:output).size + received(:error).size
 
   // Every channel is read, and is kept until it has ended or a loss has been noted.
@@ -147,8 +181,12 @@ fn Channel.read(self) -> Chunk {
 // Passes on what the command left in the channels when it ended. This has a bound because a process
 // that it left running may never stop writing.
 pub fn Relay.drain(edit self, hear: fn(Stream, [u8])) {
+  claim @is_faithful(old self)
+
   var left = @channels.size * largest_pipe_bytes
   while left > 0 {
+    invariant @is_faithful(old self)
+
     size = @pass_on(hear)
     if size == 0 { return }
     left -= size
@@ -159,6 +197,8 @@ pub fn Relay.drain(edit self, hear: fn(Stream, [u8])) {
 // shouldn't wait for it, and closing the channel would lose its output and kill it at its next
 // write. So a cat takes the channel over, and ends when that does.
 pub fn Relay.hand_over(self) {
+  claim every channel in @channels { Relay.start_cat(_, channel) called }
+
   for channel in @channels {
     if not @start_cat(channel) {
       say("the output of processes that were left running will be lost")

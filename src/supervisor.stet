@@ -1,5 +1,6 @@
 // Starts the command, and stays with it until it ends or has to be stopped.
 import exec
+import io
 import sockets
 import system
 import tasks
@@ -50,6 +51,16 @@ pub fn run(job: Job, edit silences: Watch) -> Outcome {
     any exec.wait_for_end(_) returned :exited(own_code) { code == own_code }
   }
 
+  // Standard output gets just the bytes that were read for it, even during a stop, or else the
+  // outcome says that some were lost.
+  claim if succeeds and result.loss is none { io.printed() == relay.received(:output) }
+
+  // A loss on either stream is reported.
+  claim if succeeds and result.loss is none { Relay.write never returned false }
+
+  // If the command ended by itself, whatever is still open is handed over.
+  claim if succeeds and result.ending is not :stopped(_) { Relay.hand_over called }
+
   // The watch is left with every pause that was counted.
   claim has_every_pause(silences)
 
@@ -92,6 +103,11 @@ pub fn run(job: Job, edit silences: Watch) -> Outcome {
 // Whether it has each pause that the calls so far have counted.
 spec fn has_every_pause(silences: Watch) -> Bool {
   every Watch.pass_time(then, _) returned _ { silences.keeps_pauses_of(then) }
+}
+
+// Whether it knows of each hold-up that the calls so far have found.
+spec fn has_every_holdup(timer: Stopwatch) -> Bool {
+  timer.was_held_up or every Stopwatch.lap(then, _) returned _ { not then.was_held_up }
 }
 
 // Returns none if the command ended without being stopped.
@@ -145,10 +161,13 @@ fn Run.follow(edit self, job: Job, edit silences: Watch) -> Ending? {
   }
 
   claim has_every_pause(silences)
-  claim every Stopwatch.lap(timer, _) returned _ { @timer.was_held_up or not timer.was_held_up }
+  claim @output.is_faithful(old @output)
+  claim has_every_holdup(@timer)
 
   while not Exec.has_ended(@child) {
     invariant has_every_pause(silences)
+    invariant @output.is_faithful(old @output)
+    invariant has_every_holdup(@timer)
     invariant silences.silence <= old silences.silence + (@timer.last_look - old @timer.last_look)
     invariant every Run.look(then, _) returned size {
       size == 0 or silences.silence <= @timer.last_look - then.timer.last_look
@@ -169,8 +188,12 @@ fn Run.follow(edit self, job: Job, edit silences: Watch) -> Ending? {
 fn Run.look(edit self, edit silences: Watch) -> Int {
   // Output ends the silence. With none, the whole lap is added to it.
   claim last Stopwatch.lap returned lap
+    and lap <= @timer.last_look - old @timer.last_look
     and silences.silence == if result == 0 { old silences.silence + lap } else { 0s }
+  claim any Clock.monotonic returned now { now == @timer.last_look }
   claim silences.keeps_pauses_of(old silences) and has_every_pause(silences)
+  claim has_every_holdup(@timer) and if old @timer.was_held_up { @timer.was_held_up }
+  claim @output.is_faithful(old @output)
 
   silences.pass_time(@timer.lap(Clock.monotonic()))
   spec counted = silences
@@ -184,33 +207,55 @@ fn Run.look(edit self, edit silences: Watch) -> Int {
 // Passes on what the command left when it ended, and counts the time since the last look.
 fn Run.hear_out(edit self, edit silences: Watch) {
   claim silences.keeps_pauses_of(old silences) and has_every_pause(silences)
+  claim has_every_holdup(@timer) and if old @timer.was_held_up { @timer.was_held_up }
+  claim @output.is_faithful(old @output)
 
-  @output.drain((stream, chunk) => {
+  drain_into(edit silences, edit @output)
+  silences.pass_time(@timer.lap(Clock.monotonic()))
+}
+
+fn drain_into(edit silences: Watch, edit output: Relay) {
+  claim silences.keeps_pauses_of(old silences)
+  claim output.is_faithful(old output)
+
+  output.drain((stream, chunk) => {
     invariant silences.keeps_pauses_of(old silences)
 
     silences.hear(stream, chunk)
   })
-
-  silences.pass_time(@timer.lap(Clock.monotonic()))
 }
 
 // What the processes write as they clean up is still passed on. That's done in another task than
 // the stopping, so a reader that has stalled can't put off the kill.
 fn Run.stop(edit self, grace: Duration) -> Ending {
+  claim @output.is_faithful(old @output)
+
   end_of_grace = Clock.monotonic() + grace
   (_, have_ended) = tasks.all(
-    () => {
-      while @processes.is_running(@child) and Clock.monotonic() < end_of_grace {
-        @output.wait(none, family.poll_interval)
-        _ = @output.pass_on((_, _) => {})
-      }
-    },
+    () => relay_until(end_of_grace, edit @output, @processes, @child),
     () => @processes.stop(@child, grace),
   )
 
   @output.drain((_, _) => {})
   @output.end_line()
   :stopped(not have_ended)
+}
+
+// Passes on the processes' output until the deadline, or until they've all ended.
+fn relay_until(
+  deadline: MonotonicTime,
+  edit output: Relay,
+  processes: Family,
+  child: exec.ChildId,
+) {
+  claim output.is_faithful(old output)
+
+  while processes.is_running(child) and Clock.monotonic() < deadline {
+    invariant output.is_faithful(old output)
+
+    output.wait(none, family.poll_interval)
+    _ = output.pass_on((_, _) => {})
+  }
 }
 
 // The command stays in lull's process group, so the terminal treats it as it would without lull: it
