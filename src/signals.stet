@@ -11,11 +11,25 @@ pub const forwarded: List<SignalKind> = [:int, :quit, :term, :hup, :usr1, :usr2]
 // After an interruption has ended the command, how long a stalled reader can keep lull waiting.
 const last_output_wait = 2s
 
+// Whether one of the signals that have been read is one that NOTES.md counts as an interruption.
+pub spec fn has_read_interruption() -> Bool {
+  any sockets.SignalQueue.next(_, _) returned some(kind) { kind is :int | :quit | :term | :hup }
+}
+
 // Forwards signals until the task is canceled, and returns whether any of them asked the command to
 // end. It also returns by itself once the command has ended after such a signal.
 pub fn forward(queue: sockets.SignalQueue, child: exec.Child) -> Bool {
+  claim result == has_read_interruption()
+
+  // The command only gets a signal that lull has just had.
+  claim before Exec.signal(_, kind, _) {
+    last sockets.SignalQueue.next returned some(latest) and latest == kind
+  }
+
   var is_interrupted = false
   while not tasks.is_canceled() {
+    invariant is_interrupted == has_read_interruption()
+
     if queue.next(wait: if is_interrupted { tick } else { forever }) is some(kind) {
       if asks_to_end(kind) { is_interrupted = true }
 
@@ -34,6 +48,9 @@ pub fn forward(queue: sockets.SignalQueue, child: exec.Child) -> Bool {
 
 // Ctrl-C can end the command before `forward` has had its turn.
 pub fn has_unread_interruption(queue: sockets.SignalQueue) -> Bool {
+  claim result == has_read_interruption()
+  claim result or last sockets.SignalQueue.next returned none
+
   while queue.next(wait: 0s) is some(kind) {
     if asks_to_end(kind) { return true }
   }
@@ -41,7 +58,7 @@ pub fn has_unread_interruption(queue: sockets.SignalQueue) -> Bool {
   false
 }
 
-fn asks_to_end(kind: SignalKind) -> Bool { kind is not :usr1 | :usr2 }
+fn asks_to_end(kind: SignalKind) -> Bool { kind is :int | :quit | :term | :hup }
 
 // The terminal sends Ctrl-C and Ctrl-\ to the whole foreground job, so the command has had them
 // already. Many programs would take a second one as an order to skip their cleanup.

@@ -51,6 +51,18 @@ pub fn run(job: Job, edit silences: Watch) -> Outcome {
     any exec.wait_for_end(_) returned :exited(own_code) { code == own_code }
   }
 
+  // An interruption is reported if any was read, and the queue is read to its end for one.
+  claim if succeeds {
+    result.was_interrupted
+        == (signals.forward returned true or signals.has_unread_interruption returned true)
+      and (result.was_interrupted or signals.has_unread_interruption called)
+  }
+
+  claim never uses sockets.SignalQueue.next except [
+    signals.forward,
+    signals.has_unread_interruption,
+  ]
+
   // Standard output gets just the bytes that were read for it, even during a stop, or else the
   // outcome says that some were lost.
   claim if succeeds and result.loss is none { io.printed() == relay.received(:output) }
