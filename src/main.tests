@@ -134,6 +134,59 @@ test "ten silent minutes are fine while linking, and ten seconds aren't during t
   })
 }
 
+// The pauses are whole seconds apart from every allowance, so the tick can't decide a case.
+type Phase = check | compile | link
+
+table Length | seconds: Int {
+  brief      | 1
+  middling   | 8
+  long       | 30
+}
+
+data Trial { phases: Phases, is_good: Bool }
+type Phases = List<(Phase, Length)> where it.size <= 4
+type Trials = List<Trial> where it.size <= 8
+
+// The spec, in whole seconds, for `-d 20s --min-runs 2 --slack 3s`.
+fn model_allowance(phase: Phase, good_runs: [Trial]) -> Int {
+  var runs = 0, longest = 0
+  for trial in good_runs {
+    if trial.phases.any(((each, _)) => each == phase) { runs += 1 }
+    for (each, length) in trial.phases {
+      if each == phase { longest = max(longest, length.seconds) }
+    }
+  }
+
+  if runs < 2 { 20 } else { 2 * longest + 3 }
+}
+
+test "a series of runs is stopped just where a plain model says" (trials: Trials) {
+  with_lull(() => {
+    var good_runs = List<Trial>()
+    for number, trial in trials {
+      var steps = List<ScriptStep>(), printed = "", stalled_at: Text? = none
+      for (phase, length) in trial.phases {
+        line = "{phase.name} {number}"
+        steps.append([:stdout("{line}\n"), :sleep(1s * length.seconds)])
+        if stalled_at is none {
+          printed.add("{line}\n")
+          if length.seconds > model_allowance(phase, good_runs) { stalled_at = line }
+        }
+      }
+
+      code = if trial.is_good { 0 } else { 1 }
+      result = run_build(steps, "-d 20s --min-runs 2 --slack 3s", code)
+      if stalled_at is some(line) {
+        expect result.exit_code == 124 and result.stdout == printed
+        expect result.stderr.contains("last line:    {line}\n")
+      } else {
+        expect result == CommandResult { exit_code: code, stdout: printed }
+        if trial.is_good { good_runs.push(trial) }
+      }
+    }
+  })
+}
+
 test "runs that fail or are stopped teach nothing" {
   with_lull(() => {
     for _ in 0..3 {

@@ -92,3 +92,60 @@ test "a run that repeats a remembered one is never overdue" (steps: List<(Bool, 
   known = taught_by(events)
   for done in 0..=events.size { expect not play(events[..done], known).is_overdue() }
 }
+
+// These make short lines, blank ones and unfinished ones, with gaps on both sides of the 50 ms in
+// which two streams tie.
+table Piece       | text: Str {
+  a               | "a"
+  b               | "b"
+  newline         | "\n"
+  carriage_return | "\r"
+}
+
+table Gap | length: Pause {
+  no      | 0s
+  tiny    | 1ms
+  tie     | 50ms
+  long    | 3s
+}
+
+data Write { gap: Gap, stream: Stream, pieces: [Piece; 3], count: PieceCount }
+type PieceCount = Int where 1 <= it <= 3
+
+// NOTES.md's rules about lines, from the whole of the output so far, and with none of Watch's code.
+fn model_last_lines(writes: [Write]) -> List<Text> {
+  var lines: [Text; 2] = ["", ""], heard = List<(Stream, Text, Duration)>(), now = 0s
+  for write in writes {
+    now += write.gap.length
+    edit line = lines[Int(write.stream)]
+    for piece in write.pieces[..write.count] {
+      if piece is :a | :b { line.add(piece.text) }
+      if not line.is_empty() { heard.push((write.stream, copy line, now)) }
+      if piece is :newline | :carriage_return { line.clear() }
+    }
+  }
+
+  (stream, latest, at) = heard.last() else return [""]
+  if heard.last_where(((other, _, _)) => other != stream) is some((_, rival, rival_at))
+      and at - rival_at <= 50ms {
+    return [rival, latest]
+  }
+
+  [latest]
+}
+
+test "the last lines and the silence match a plain model" (writes: List<Write>) {
+  var watch = play([])
+  for done, write in writes.first_items(40) {
+    watch.pass_time(write.gap.length)
+    expect watch.silence == write.gap.length
+    watch.hear(write.stream, write.pieces[..write.count].map(piece => piece.text).join(""))
+    expect watch.last_lines.map(line => copy line.text)
+      == model_last_lines(writes[..done + 1]).map(text => copy text.bytes)
+  }
+}
+
+test "two streams' lines tie up to 50 ms, and no further" {
+  expect play([:out("a\n"), :wait(50ms), :err("b\n")]).last_lines.size == 2
+  expect play([:out("a\n"), :wait(50ms + 1us), :err("b\n")]).last_lines.size == 1
+}
