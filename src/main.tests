@@ -4,8 +4,8 @@ import bytes
 import exec { Script, ScriptStep }
 import tasks
 import server/scenarios {
-  CommandResult, read_file, read_file_bytes, run_command, set_disk_fault, start_command, wait,
-  write_file,
+  CommandResult, check_concurrent, power_loss, read_file, read_file_bytes, run_command,
+  set_disk_fault, start_command, wait, write_file,
 }
 
 with scenarios
@@ -294,6 +294,19 @@ test "a signal reaches the command, and the run teaches nothing even if it exits
   })
 }
 
+test "all six signals are forwarded, and only SIGUSR1 and SIGUSR2 leave a lesson" {
+  kind: unix.SignalKind = each(:int, :quit, :term, :hup, :usr1, :usr2)
+  with_lull(() => {
+    Exec.register_once("build", Script { steps: build(2s, 1s), ignores_signals: true })
+    process = start_command("build")
+    wait(1s)
+    process.signal(kind)
+    expect process.wait_for_exit(1m) == 0
+    expect Exec.signals == [kind]
+    expect has_learned("--min-runs 1") == (kind is :usr1 | :usr2)
+  })
+}
+
 test "a run whose reader left teaches nothing" {
   with_lull(() => {
     Exec.register_once("build", Script { steps: build(2s, 0s), ignores_signals: true })
@@ -342,5 +355,27 @@ test "after a crash or a disk fault, the history is the old one or the new one" 
     expect count is 1 | 2
     expect run_command("--state state --name ci build").exit_code == 0
     expect remembered_run_count() == count + 1
+  })
+}
+
+const one_run = "--state state --name ci build"
+const show_history = "--state state --name ci --show build"
+
+test "two runs both count, wherever one comes in the other's saving" {
+  with_lull(() => {
+    Exec.register("build", Script { steps: build(1s, 1s) })
+    if each(false, true) { expect run_command(one_run).exit_code == 0 }
+    check_concurrent(one_run, one_run, reads: [show_history])
+  })
+}
+
+test "a lesson that was saved outlasts a power loss" {
+  with_lull(() => {
+    Exec.register("build", Script { steps: build(0s, 0s) })
+    for count in 1..=2 {
+      expect run_command(one_run) == CommandResult { stdout: "check 1 of 9\nlinking out/app\n" }
+      power_loss()
+      expect remembered_run_count() == count
+    }
   })
 }
