@@ -86,6 +86,15 @@ test "the allowance is for each silence, and not for the whole run" {
   })
 }
 
+test "a report shows each stream's own line, if the two came together" {
+  with_lull(() => {
+    steps: List<ScriptStep> = [:stdout("linking"), :sleep(10ms), :stderr("warning\n"), :sleep(1h)]
+    last_lines =
+      run_build(steps, "-d 10s").stderr.lines().filter(line => line.contains("last line"))
+    expect last_lines == ["  last line:    linking", "  last line:    warning"]
+  })
+}
+
 test "a command that ignores SIGTERM is heard out for the grace period, and then killed" {
   with_lull(() => {
     steps: List<ScriptStep> = [:stdout("a\n"), :sleep(12s), :stderr("tidying"), :sleep(1h)]

@@ -218,6 +218,7 @@ fn Run.look(edit self, edit silences: Watch) -> Int {
 
 // Passes on what the command left when it ended, and counts the time since the last look.
 fn Run.hear_out(edit self, edit silences: Watch) {
+  claim drain_into called and last Stopwatch.lap returned lap and Watch.pass_time(_, lap) called
   claim silences.keeps_pauses_of(old silences) and has_every_pause(silences)
   claim has_every_holdup(@timer) and if old @timer.was_held_up { @timer.was_held_up }
   claim @output.is_faithful(old @output)
@@ -226,6 +227,7 @@ fn Run.hear_out(edit self, edit silences: Watch) {
   silences.pass_time(@timer.lap(Clock.monotonic()))
 }
 
+// This is apart from `hear_out` so that the proof can use what `drain` claims of the output.
 fn drain_into(edit silences: Watch, edit output: Relay) {
   claim silences.keeps_pauses_of(old silences)
   claim output.is_faithful(old output)

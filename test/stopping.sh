@@ -25,6 +25,16 @@ for pid in $(cat pids); do
   if is_running "$pid"; then echo "$pid survived" >&2; exit 1; fi
 done
 
+# Its last words arrive, even if they're still in the pipe when it has ended.
+cat >tidy <<'END'
+trap 'head -c 80000 /dev/zero; sleep 0.5; echo last words; touch tidied; exit' TERM
+sleep 60 & wait
+END
+slow_reader() { timeout 30 sh -c 'until [ -e tidied ]; do sleep 0.1; done'; sleep 0.5; cat; }
+("$PROGRAM" -d 2s --grace 20s sh tidy 2>err && echo 0 >code || echo $? >code) | slow_reader >out
+[ "$(cat code)" = 124 ]
+(head -c 80000 /dev/zero; echo last words) | cmp out
+
 # Closing its output doesn't get a command out of being watched.
 [ "$(code_of "$PROGRAM" -d 1s sh -c 'exec >&- 2>&-; sleep 60')" = 124 ]
 
