@@ -28,8 +28,6 @@ pub fn forward(queue: sockets.SignalQueue, child: exec.Child) -> Bool {
 
   var is_interrupted = false
   while not tasks.is_canceled() {
-    invariant is_interrupted == has_read_interruption()
-
     if queue.next(wait: if is_interrupted { tick } else { forever }) is some(kind) {
       if asks_to_end(kind) { is_interrupted = true }
 

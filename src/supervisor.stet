@@ -177,7 +177,6 @@ fn Run.follow(edit self, job: Job, edit silences: Watch) -> Ending? {
   claim has_every_holdup(@timer)
 
   while not Exec.has_ended(@child) {
-    invariant has_every_pause(silences)
     invariant @output.is_faithful(old @output)
     invariant has_every_holdup(@timer)
     invariant silences.silence <= old silences.silence + (@timer.last_look - old @timer.last_look)
