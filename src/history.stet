@@ -76,7 +76,11 @@ pub type History { pub readonly templates: Map<Text, Record> = Map(), run_count:
 
 pub History is Bytes { is_saved = true }
 
-pub fn History.new() -> History { History {} }
+pub fn History.new() -> History {
+  claim result.templates.is_empty()
+
+  History {}
+}
 
 pub fn History.pauses_after(self, template: Str) -> [Pause] {
   record = @templates.get(template) else return []

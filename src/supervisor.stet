@@ -35,6 +35,10 @@ pub type NotStarted = missing | not_runnable | refused(system.FsError) | no_pty(
 type Run { child: exec.ChildId, processes: Family, terminal: Pty?, output: Relay, timer: Stopwatch }
 
 pub fn run(job: Job, edit silences: Watch) -> Outcome {
+  // It only fails if the system won't start the command, or give it a terminal.
+  claim exec.start called or Pty.open failed _
+  claim succeeds == (exec.start returned :started(_))
+
   // Every stop goes through the check in `follow`.
   claim never uses Family.stop except [Run.stop]
   claim never uses Run.stop except [Run.follow]
