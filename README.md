@@ -48,15 +48,41 @@ The exit code is the command's, or 124 if it was stopped, 125 if lull itself fai
 command can't be run, and 127 if it wasn't found. NOTES.md has the finer rules.
 
 ## What's proved
-- A template with too little history gets exactly the default. A learned allowance is twice its
-  longest remembered pause plus the slack, and so is never below that pause.
-- The command is only stopped after the measured silence was found to be past the allowance of its
-  last line's template.
-- A lesson is only saved for a run that was reported as exiting with 0, with no interruption and no
-  lost output. Adding it to a history keeps each of its pauses as that template's newest.
+Each of these holds for every input, and is followed by where its proof stops.
 
-The rest is only tested: the options, masking, which line counts as the last, measuring time, noticing
-how a run ended, which old pauses are forgotten, that output passes through byte for byte, that a stop
-happens and reaches every process, signals, and that histories survive crashes and runs at the same
-time. The tests in src/ use a simulated machine, and the scripts in test/ use real processes and
-terminals.
+**Allowances.** A template with too little history gets exactly the default. A learned allowance is
+twice its longest remembered pause plus the slack, and so is never below that pause. A run is judged
+by the options as they were parsed, and by the history that was read. Parsing, masking, and finding
+and reading the right file are only tested.
+
+**Stopping.** There's always a last line, or the start. The command is only stopped once its silence
+is past the allowance of every last line, and never under `--learn`. Otherwise the silence is checked
+between any two looks at the output, and if it's overdue, a stop begins, a report is made and the exit
+code is 124, or 125 if output was lost. Which lines are the last, the report's words, and that the
+signals reach every process are only tested.
+
+**Time.** Any output that's read ends a silence. The silence that stops a command is never longer than
+the clock has advanced since the start, or since the beginning of any look that found output. A gap
+between two looks counts in full up to 0.3 s, and no further. That a suspension or a slow reader shows
+up as such a gap is only tested.
+
+**Learning.** A lesson is only saved if the command exited with 0, no output was lost, lull read no
+interrupting signal, and no gap between looks was over 1.25 s. The lesson has, for each template, a
+pause at least as long as any that was counted after it. Saving it adds each pause to that template's
+latest 49, leaves the other templates as they were, and never replaces a damaged file. Past 10,000
+templates, NOTES.md's exceptions apply, and no others. That a good run is saved, that signals get to
+lull, and that the file survives crashes and runs at the same time are only tested.
+
+**Output.** Unless a loss is reported, what lull writes to standard output during a run is exactly what
+it read from the command for that stream, in order. The same is proved of standard error for each
+round of reading, and lull's own messages go there too. A loss never ends in exit code 0, unless
+standard output's reader just left. That lull reads all that the command wrote is only tested. So are
+how the pipes are set up, that `--pty` changes no bytes, and the `cat` that takes over from lull.
+
+**The exit code.** Whatever is wrong with the history, lull tries to start the command. If that exits
+by itself and no output was lost, lull exits with its code. The codes for a command that's killed or
+can't be started are only tested.
+
+The proofs take the system's calls and Stet's libraries as they're documented. They don't show that
+lull never panics or hangs: indexes, overflow and the clock's going forward are checked as it runs.
+The tests in src/ use a simulated machine, and the scripts in test/ use real processes and terminals.
