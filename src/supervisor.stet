@@ -43,7 +43,14 @@ pub fn run(job: Job, edit silences: Watch) -> Outcome {
   claim never uses Family.stop except [Run.stop]
   claim never uses Run.stop except [Run.follow]
 
-  // Otherwise the command only gets the signals that are forwarded, and news of a terminal's size.
+  // That gets this job and this watch, and a stopwatch that was started by the clock.
+  claim before Run.follow(current, its_job, its_watch) {
+    its_job.may_stop == job.may_stop
+      and identical(its_watch, old silences)
+      and Clock.monotonic returned current.timer.last_look
+  }
+
+  // Apart from a stop, the command only gets forwarded signals, and news of a terminal's size.
   claim never uses Exec.signal except [Family.stop, signals.forward, Pty.follow_size]
   claim never uses ProcessControl.signal_exact except [Family.stop]
 
@@ -80,8 +87,7 @@ pub fn run(job: Job, edit silences: Watch) -> Outcome {
   // The watch is left with every pause that was counted.
   claim has_every_pause(silences)
 
-  // The stopwatch starts from the clock, and a hold-up at any point in the run is reported.
-  claim before Stopwatch.new(began) { Clock.monotonic returned began }
+  // A hold-up at any point in the run is reported.
   claim if succeeds {
     every Stopwatch.lap(timer, _) returned _ { result.was_held_up or not timer.was_held_up }
   }
