@@ -1,0 +1,62 @@
+// These tests run the supervisor with a reader of standard output that takes its time, which the
+// simulated machine of main.tests doesn't have.
+import exec { FakeExec, FakeStreams, Script, ScriptStep, Scripts }
+import fake_net
+import sockets { FakeSignals }
+import system { Disks, FakeDisk }
+import unix { FakeMachine, FakeProcess, FakeTerminal }
+import ./history { History, Policy }
+
+// Takes this long over each write.
+data Reader { delay: Duration }
+
+Reader is Stdout {
+  fn write(self, _data: [u8]) { panic("the relay doesn't buffer") }
+  fn flush(self) -> Stdout.flush { :done }
+
+  fn write_unbuffered(self, _data: [u8], _more_ms: Int) -> Stdout.write_unbuffered {
+    if tasks.sleep(@delay) is :woke { :done } else { :canceled }
+  }
+}
+
+fn disk_with_proc() -> FakeDisk {
+  var disk = FakeDisk.new()
+  disk.files["/proc/version"] = []
+  disk
+}
+
+with fake_net
+with Fs, Disk, Disks, FileInfo, FileControl = disk_with_proc(), Terminal = FakeTerminal.new()
+with Exec, Scripts = FakeExec.new(), Net = FakeStreams.new(), Signals = FakeSignals.new()
+with Process, ProcessControl = FakeProcess.new(), Machine = FakeMachine.new()
+
+const policy = Policy { default: 1m, min_runs: 1, slack: 5s }
+
+fn supervise(
+  script: Script,
+  reader_delay: Duration,
+  known: History = History.new(),
+) -> (Outcome, Watch) {
+  Exec.register_once("build", script)
+  job = Job { program: "build", arguments: [], has_pty: false, may_stop: true, grace: 10s }
+  var silences = Watch.new(known, policy)
+  with Stdout = Reader { delay: reader_delay } {
+    outcome = run(job, edit silences)
+    (outcome, silences)
+  }
+}
+
+test "a reader that was slow for a moment doesn't get the link step stopped" {
+  steps: List<ScriptStep> = [
+    :stdout("compiling 1\n"),
+    :sleep(100ms),
+    :stdout("compiling 2\n"),
+    :sleep(100ms),
+    :stderr("linking\n"),
+    :sleep(30s),
+  ]
+
+  var known = History.new()
+  known.learn(supervise(Script { steps }, 0s).1.finish())
+  expect supervise(Script { steps }, 1s, known).0.ending is :exited(0)
+}
