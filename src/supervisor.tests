@@ -4,7 +4,7 @@ import exec { FakeExec, FakeStreams, Script, ScriptStep, Scripts }
 import fake_net
 import sockets { FakeSignals }
 import system { Disks, FakeDisk }
-import unix { FakeMachine, FakeProcess, FakeTerminal }
+import unix { FakeMachine, FakeProcess, FakeStderr, FakeTerminal }
 import ./history { History, Policy }
 
 // Takes this long over each write.
@@ -28,7 +28,10 @@ fn disk_with_proc() -> FakeDisk {
 with fake_net
 with Fs, Disk, Disks, FileInfo, FileControl = disk_with_proc(), Terminal = FakeTerminal.new()
 with Exec, Scripts = FakeExec.new(), Net = FakeStreams.new(), Signals = FakeSignals.new()
-with Process, ProcessControl = FakeProcess.new(), Machine = FakeMachine.new()
+
+with Process, ProcessControl = FakeProcess.new(),
+  Machine = FakeMachine.new(),
+  Stderr = FakeStderr.new()
 
 const policy = Policy { default: 1m, min_runs: 1, slack: 5s }
 
@@ -59,4 +62,39 @@ test "a reader that was slow for a moment doesn't get the link step stopped" {
   var known = History.new()
   known.learn(supervise(Script { steps }, 0s).1.finish())
   expect supervise(Script { steps }, 1s, known).0.ending is :exited(0)
+}
+
+table Wait | length: Duration {
+  no       | 0s
+  brief    | 10ms
+  short    | 100ms
+  long     | 2s
+}
+
+// A bulky write takes more than one read.
+data Write { after: Wait, is_error: Bool, is_bulky: Bool }
+type Writes = List<Write> where 1 <= it.size <= 5
+
+test "the line that was written last is a last line, however slow the reader is" (
+  writes: Writes,
+  reader: Wait,
+) {
+  var steps = List<ScriptStep>()
+  for number, write in writes {
+    bulk = if write.is_bulky { "x".repeat(150_000) } else { "" }
+    text = "{bulk}\nline {number}\n"
+    steps.append([
+      :sleep(write.after.length),
+      if write.is_error { :stderr(text) } else { :stdout(text) },
+    ])
+  }
+
+  steps.push(:sleep(30s))
+  last_lines = supervise(Script { steps }, reader.length).1.last_lines
+  expect last_lines.any(line => line.text == "line {writes.size - 1}".bytes)
+
+  // If the reader keeps up, there's no doubt about a line that comes well after the others.
+  if reader is :no and writes[writes.size - 1].after is :short | :long {
+    expect last_lines.size == 1
+  }
 }
