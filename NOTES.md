@@ -27,7 +27,8 @@ Lines and pauses
 - A line counts before it has ended, and a carriage return ends one. A blank line leaves the line
   before it in force. Colors don't count, and nor does anything after a line's first 512 bytes.
 - If the two streams' latest lines came within 50 ms, both are the last line. The pause is remembered
-  for both, the larger allowance applies, and the report shows both.
+  for both, the larger allowance applies, and the report shows both. Time that lull spends passing
+  output on isn't part of the 50 ms, since it can't tell in which order lines came meanwhile.
 - A stop can come up to a quarter of a second after the allowance runs out.
 
 Learning

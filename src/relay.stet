@@ -88,13 +88,16 @@ pub fn Relay.new(child: exec.Child, terminal: Pty?) -> Relay {
   Relay { channels, standard_error, beside_messages }
 }
 
-// Waits until there may be output, `child` ends or `limit` has passed.
-pub fn Relay.wait(self, child: exec.ChildId?, limit: Duration) {
+// Waits until there may be output, `child` ends or `limit` has passed. Returns how long that took.
+pub fn Relay.wait(self, child: exec.ChildId?, limit: Duration) -> Duration {
+  began = Clock.monotonic()
   var targets: List<exec.Awaited> = @channels.map(channel => :readable(channel.source))
   if child is some(id) { targets.push(:child(id)) }
   if targets.is_empty() or tasks.limit_waits(limit, () => Exec.wait_for_any(targets)) is :unknown {
     _ = tasks.sleep(min(limit, 10ms))
   }
+
+  Clock.monotonic() - began
 }
 
 // All that has been read from one of the command's streams, in order.

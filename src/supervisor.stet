@@ -195,7 +195,7 @@ fn Run.follow(edit self, job: Job, edit silences: Watch) -> Ending? {
     }
 
     if job.may_stop and silences.is_overdue() { return @stop(job.grace) }
-    @output.wait(@child, tick)
+    silences.note_idle(@output.wait(@child, tick))
     _ = @look(edit silences)
     family.reap_orphans()
     if edit @terminal is some(terminal) { terminal.follow_size(@child) }
@@ -276,7 +276,7 @@ fn relay_until(
   while processes.is_running(child) and Clock.monotonic() < deadline {
     invariant output.is_faithful(old output)
 
-    output.wait(none, family.poll_interval)
+    _ = output.wait(none, family.poll_interval)
     _ = output.pass_on((_, _) => {})
   }
 }

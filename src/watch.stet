@@ -17,7 +17,7 @@ pub const start_template = ""
 
 pub type Stream = output | error
 
-// `stream` is none for the start of the run.
+// `stream` is none for the start of the run. `heard_at` is the watch's `idle_time` when it came.
 pub data Line { stream: Stream?, text: List<u8>, template: Text, heard_at: Duration }
 
 pub type Watch {
@@ -27,7 +27,9 @@ pub type Watch {
   // both, so the order in which they happened to be read can't get the command stopped.
   pub readonly last_lines: List<Line>,
   pub readonly silence: Pause = 0s,
-  elapsed: Duration = 0s,
+  // How long lull has had nothing to read, in all. Only this sets two streams' lines apart. While
+  // lull is busy or kept waiting, output piles up on both, and the order of reading says nothing.
+  idle_time: Duration = 0s,
   // The start of each stream's line that hasn't ended yet.
   unfinished: [List<u8>; 2] = [[], []],
   lesson: Lesson = Lesson.new(),
@@ -76,7 +78,13 @@ pub fn Watch.pass_time(edit self, time: Pause) {
   claim @silence == old @silence + time and @last_lines == old @last_lines
 
   @silence += time
-  @elapsed += time
+}
+
+// Notes that neither stream had anything to read for this long. `pass_time` is told of it as well.
+pub fn Watch.note_idle(edit self, time: Duration) {
+  claim @silence == old @silence and @last_lines == old @last_lines
+
+  @idle_time += time
 }
 
 // A line counts from its first bytes, as "Linking..." has to.
@@ -125,11 +133,11 @@ fn Watch.follow_line(edit self, stream: Stream) {
   // If more lines follow at once, this is all the pause that the line gets.
   @lesson.note(template, 0s)
 
-  tied_since = @elapsed - tie_window
+  tied_since = @idle_time - tie_window
   @last_lines.retain(
     line => line.stream is some(other) and other != stream and line.heard_at >= tied_since
   )
-  @last_lines.push(Line { stream, text, template, heard_at: @elapsed })
+  @last_lines.push(Line { stream, text, template, heard_at: @idle_time })
 }
 
 pub fn Watch.allowance(self) -> Duration {

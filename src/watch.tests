@@ -2,13 +2,18 @@ const policy = Policy { default: 10m, min_runs: 1, slack: 5s }
 
 type Event = out(Text) | err(Text) | wait(Pause)
 
+fn Watch.sit_through(edit self, time: Pause) {
+  @note_idle(time)
+  @pass_time(time)
+}
+
 fn play(events: [Event], known: History = History.new()) -> Watch {
   var watch = Watch.new(known, policy)
   for event in events {
     match event {
       :out(text) => watch.hear(:output, text)
       :err(text) => watch.hear(:error, text)
-      :wait(time) => watch.pass_time(time)
+      :wait(time) => watch.sit_through(time)
     }
   }
 
@@ -137,7 +142,7 @@ fn model_last_lines(writes: [Write]) -> List<Text> {
 test "the last lines and the silence match a plain model" (writes: List<Write>) {
   var watch = play([])
   for done, write in writes.first_items(40) {
-    watch.pass_time(write.gap.length)
+    watch.sit_through(write.gap.length)
     expect watch.silence == write.gap.length
     watch.hear(write.stream, write.pieces[..write.count].map(piece => piece.text).join(""))
     expect watch.last_lines.map(line => copy line.text)
