@@ -35,6 +35,21 @@ slow_reader() { timeout 30 sh -c 'until [ -e tidied ]; do sleep 0.1; done'; slee
 [ "$(cat code)" = 124 ]
 (head -c 80000 /dev/zero; echo last words) | cmp out
 
+# A signal that lull gets in the middle of a stop doesn't cut the stop short.
+cat >linger <<'END'
+sh -c 'trap "touch stopping; sleep 3; echo tidied; exec sleep 60" TERM; sleep 60 & wait' &
+echo $! >lingerer
+wait
+END
+"$PROGRAM" -d 2s --grace 6s sh linger >out 2>err &
+lull=$!
+timeout 30 sh -c 'until [ -e stopping ]; do sleep 0.1; done'
+kill "$lull"
+wait "$lull" && code=0 || code=$?
+if is_running "$(cat lingerer)"; then kill -KILL "$(cat lingerer)"; echo "it survived" >&2; exit 1; fi
+[ "$code" = 124 ]
+[ "$(cat out)" = tidied ]
+
 # Closing its output doesn't get a command out of being watched.
 [ "$(code_of "$PROGRAM" -d 1s sh -c 'exec >&- 2>&-; sleep 60')" = 124 ]
 
