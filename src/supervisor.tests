@@ -98,3 +98,40 @@ test "the line that was written last is a last line, however slow the reader is"
     expect last_lines.size == 1
   }
 }
+
+table Sent | kind: unix.SignalKind {
+  int      | :int
+  term     | :term
+  hup      | :hup
+  usr1     | :usr1
+}
+
+// The command's own process, which only SIGKILL ends. It's left to lull when the command starts.
+fn leave_orphan(pid: Int) {
+  _ = tasks.sleep(1s)
+  Exec.orphans.push(exec.Orphan { pid, is_running: true, ignores_signals: true })
+  Fs.files["/proc/{pid}/stat"] = []
+  Machine.processes[pid] = unix.ProcessInfo {
+    name: "cc",
+    parent: Process.pid(),
+    memory: none,
+    start_time: 1,
+  }
+}
+
+type Second = Int where 0 <= it <= 12
+
+test "a stop gives its whole grace and then kills everything, whatever signals come during it" (
+  sent: List<(Second, Sent)>,
+  ignores_signals: Bool,
+) {
+  began = Clock.monotonic()
+  for (second, signal) in sent.first_items(3) { Signals.after(61s + 1s * second, signal.kind) }
+  ((outcome, _), _) = tasks.all(
+    () => supervise(Script { steps: [:sleep(1h)], ignores_signals }, 0s),
+    () => leave_orphan(77),
+  )
+  expect outcome.ending == :stopped(false) and outcome.loss is none
+  expect Exec.orphans.all(orphan => not orphan.is_running)
+  expect 70s <= Clock.monotonic() - began < 71s
+}
