@@ -11,13 +11,23 @@ pub const forwarded: List<SignalKind> = [:int, :quit, :term, :hup, :usr1, :usr2]
 // After an interruption has ended the command, how long a stalled reader can keep lull waiting.
 const last_output_wait = 2s
 
+// Tells `forward` that the command's processes are being stopped. They can outlast the command, and
+// an interruption mustn't make lull leave before they're gone.
+pub shared port Stopping = StopState { begin, end, is_under_way }
+
+pub type StopState { pub is_active: Bool = false }
+
+pub fn StopState.begin(edit self) { @is_active = true }
+pub fn StopState.end(edit self) { @is_active = false }
+pub fn StopState.is_under_way(self) -> Bool { @is_active }
+
 // Whether one of the signals that have been read is one that NOTES.md counts as an interruption.
 pub spec fn has_read_interruption() -> Bool {
   any sockets.SignalQueue.next(_, _) returned some(kind) { kind is :int | :quit | :term | :hup }
 }
 
 // Forwards signals until the task is canceled, and returns whether any of them asked the command to
-// end. It also returns by itself once the command has ended after such a signal.
+// end. It also returns by itself once the command, and any stop, has ended after such a signal.
 pub fn forward(queue: sockets.SignalQueue, child: exec.Child) -> Bool {
   claim result == has_read_interruption()
 
@@ -35,7 +45,7 @@ pub fn forward(queue: sockets.SignalQueue, child: exec.Child) -> Bool {
       if not came_from_keyboard(kind) { _ = Exec.signal(child, kind, false) }
     }
 
-    if is_interrupted and Exec.has_ended(child) {
+    if is_interrupted and Exec.has_ended(child) and not Stopping.is_under_way() {
       _ = tasks.sleep(last_output_wait)
       break
     }

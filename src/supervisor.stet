@@ -7,7 +7,7 @@ import tasks
 import ./family { Family }
 import ./pty { Pty }
 import ./relay { Relay }
-import ./signals
+import ./signals { StopState, Stopping }
 import ./stopwatch { Stopwatch, tick }
 import ./watch { Watch }
 
@@ -110,8 +110,10 @@ pub fn run(job: Job, edit silences: Watch) -> Outcome {
 
     // Signals have a task of their own, so that they get through while a write waits for its
     // reader.
-    (stopped, was_interrupted) =
+    (stopped, was_interrupted) = with Stopping = StopState {} {
       tasks.race(() => current.follow(job, edit silences), () => signals.forward(queue, child))
+    }
+
     if stopped is none { current.output.hand_over() }
     Outcome {
       ending: stopped else collect(child),
@@ -256,7 +258,12 @@ fn Run.stop(edit self, grace: Duration) -> Ending {
   end_of_grace = Clock.monotonic() + grace
   (_, have_ended) = tasks.all(
     () => relay_until(end_of_grace, edit @output, @processes, @child),
-    () => @processes.stop(@child, grace),
+    () => {
+      Stopping.begin()
+      are_gone = @processes.stop(@child, grace)
+      Stopping.end()
+      are_gone
+    },
   )
 
   @output.drain((_, _) => {})

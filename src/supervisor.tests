@@ -106,16 +106,25 @@ table Sent | kind: unix.SignalKind {
   usr1     | :usr1
 }
 
-// The command's own process, which only SIGKILL ends. It's left to lull when the command starts.
-fn leave_orphan(pid: Int) {
+// Plays a process that the command has started and left to lull, and that only SIGKILL ends.
+fn play_orphan(pid: Int) {
   _ = tasks.sleep(1s)
-  Exec.orphans.push(exec.Orphan { pid, is_running: true, ignores_signals: true })
+  Exec.orphans.push(exec.Orphan { pid, is_running: true })
+  Process.live_pids.push(pid)
   Fs.files["/proc/{pid}/stat"] = []
   Machine.processes[pid] = unix.ProcessInfo {
     name: "cc",
     parent: Process.pid(),
     memory: none,
     start_time: 1,
+  }
+
+  for _ in 0..1000 {
+    _ = tasks.sleep(100ms)
+    if Process.sent_signals.any(sent => sent.pid == pid and sent.what is :kill) {
+      Exec.orphans.clear()
+      return
+    }
   }
 }
 
@@ -129,9 +138,9 @@ test "a stop gives its whole grace and then kills everything, whatever signals c
   for (second, signal) in sent.first_items(3) { Signals.after(61s + 1s * second, signal.kind) }
   ((outcome, _), _) = tasks.all(
     () => supervise(Script { steps: [:sleep(1h)], ignores_signals }, 0s),
-    () => leave_orphan(77),
+    () => play_orphan(77),
   )
   expect outcome.ending == :stopped(false) and outcome.loss is none
-  expect Exec.orphans.all(orphan => not orphan.is_running)
+  expect Exec.orphans.is_empty()
   expect 70s <= Clock.monotonic() - began < 71s
 }
