@@ -144,3 +144,10 @@ test "a stop gives its whole grace and then kills everything, whatever signals c
   expect Exec.orphans.is_empty()
   expect 70s <= Clock.monotonic() - began < 71s
 }
+
+test "a SIGHUP that the command lived through doesn't cost a slow reader its output later" {
+  Signals.after(1s, :hup)
+  script = Script { steps: [:sleep(30s), :stdout("the results\n")], ignores_signals: true }
+  (outcome, _) = supervise(script, 10s)
+  expect outcome.ending is :exited(0) and outcome.loss is none
+}
