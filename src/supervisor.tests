@@ -151,3 +151,25 @@ test "a SIGHUP that the command lived through doesn't cost a slow reader its out
   (outcome, _) = supervise(script, 10s)
   expect outcome.ending is :exited(0) and outcome.loss is none
 }
+
+// A command that lives through signals runs for 20 s, so at least 8 s past the last of them.
+test "a stalled reader is only given up on just after a signal has ended the command" (
+  sent: List<(Second, Sent)>,
+  ignores_signals: Bool,
+) {
+  began = Clock.monotonic()
+  var first: Duration? = none
+  for (second, signal) in sent.first_items(3) {
+    at = 100ms + 1s * second
+    Signals.after(at, signal.kind)
+    if signal is not :usr1 { first = min(at, first else at) }
+  }
+
+  steps: List<ScriptStep> = [:stdout("a\n"), :sleep(20s), :stdout("b\n")]
+  (outcome, _) = supervise(Script { steps, ignores_signals }, 1h)
+  if first is some(at) and not ignores_signals {
+    expect Clock.monotonic() - began < at + 3s
+  } else {
+    expect outcome.loss is none
+  }
+}
