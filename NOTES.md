@@ -54,7 +54,9 @@ The command
 - SIGINT, SIGQUIT, SIGTERM, SIGHUP, SIGUSR1 and SIGUSR2 are forwarded to the command itself. The
   first two aren't while lull is a terminal's foreground job, since the keyboard sends them to both.
   Any other signal that's sent to the whole process group can reach the command twice.
-- Once such an interruption has ended the command, a stalled reader gets 2 s more.
+- If the command has ended within 5 s of a SIGINT, SIGQUIT, SIGTERM or SIGHUP, a stalled reader gets
+  2 s more. Otherwise lull waits for its reader, until the next such signal. A stop that has begun is
+  finished first.
 - lull ends when the command does. Processes that it left running aren't stopped or watched, and a
   `cat` carries their output on.
 - A process that lull's user may not signal, as under sudo, survives a stop, and lull says so.

@@ -8,6 +8,9 @@ import ./stopwatch { tick }
 
 pub const forwarded: List<SignalKind> = [:int, :quit, :term, :hup, :usr1, :usr2]
 
+// A command that's still running this long after an interruption has lived through it.
+const time_to_end = 5s
+
 // After an interruption has ended the command, how long a stalled reader can keep lull waiting.
 const last_output_wait = 2s
 
@@ -27,7 +30,8 @@ pub spec fn has_read_interruption() -> Bool {
 }
 
 // Forwards signals until the task is canceled, and returns whether any of them asked the command to
-// end. It also returns by itself once the command, and any stop, has ended after such a signal.
+// end. It also returns by itself once the command, and any stop, has ended soon after such a
+// signal.
 pub fn forward(queue: sockets.SignalQueue, child: exec.Child) -> Bool {
   claim result == has_read_interruption()
 
@@ -36,18 +40,26 @@ pub fn forward(queue: sockets.SignalQueue, child: exec.Child) -> Bool {
     last sockets.SignalQueue.next returned some(latest) and latest == kind
   }
 
-  var is_interrupted = false
+  // `end_by` is set while an interruption may yet end the command.
+  var is_interrupted = false, end_by: MonotonicTime? = none
   while not tasks.is_canceled() {
-    if queue.next(wait: if is_interrupted { tick } else { forever }) is some(kind) {
-      if asks_to_end(kind) { is_interrupted = true }
+    if queue.next(wait: if end_by is none { forever } else { tick }) is some(kind) {
+      if asks_to_end(kind) {
+        is_interrupted = true
+        end_by = Clock.monotonic() + time_to_end
+      }
 
       // This fails if the command has just ended, and then there's nobody to tell.
       if not came_from_keyboard(kind) { _ = Exec.signal(child, kind, false) }
     }
 
-    if is_interrupted and Exec.has_ended(child) and not Stopping.is_under_way() {
-      _ = tasks.sleep(last_output_wait)
-      break
+    if end_by is some(deadline) and not Stopping.is_under_way() {
+      if Exec.has_ended(child) {
+        _ = tasks.sleep(last_output_wait)
+        break
+      }
+
+      if Clock.monotonic() > deadline { end_by = none }
     }
   }
 
