@@ -75,6 +75,12 @@ os.write(terminal, b"\x03")
 assert read_until(terminal, b"]").endswith(b"got [2]")
 assert os.waitpid(pid, 0)[1] == 0
 
+# Ctrl-C ends a command under timeout, which moves to a process group of its own.
+pid, terminal = start_at_terminal("timeout", "10", "sh", "-c", "echo ready; exec sleep 60")
+read_until(terminal, b"ready")
+os.write(terminal, b"\x03")
+assert os.waitstatus_to_exitcode(os.waitpid(pid, 0)[1]) in [-signal.SIGINT, 128 + signal.SIGINT]
+
 # The command can ask for a password.
 pid, terminal = start_at_terminal("sh", "-c", 'read word </dev/tty; echo "[$word]"')
 os.write(terminal, b"secret\n")
