@@ -12,17 +12,20 @@ import time
 
 LULL = os.environ["PROGRAM"]
 os.environ["XDG_STATE_HOME"] = os.path.abspath("state")
-signal.signal(signal.SIGINT, signal.default_int_handler)  # A test runner may have ignored it.
+for kind in [signal.SIGINT, signal.SIGQUIT]:
+    signal.signal(kind, signal.SIG_DFL)  # A test runner may have ignored it.
 signal.alarm(60)
 
-# Waits for a signal, and then prints all that come within a second.
+# Runs its arguments as code, waits for a signal, and then prints all that come within a second.
 COUNTER = [sys.executable, "-c", """
-import signal
-kinds = [signal.SIGINT, signal.SIGTERM, signal.SIGUSR1]
+import os, signal, sys
+for code in sys.argv[1:]:
+    exec(code)
+kinds = [signal.SIGINT, signal.SIGQUIT, signal.SIGTERM, signal.SIGUSR1]
 signal.pthread_sigmask(signal.SIG_BLOCK, kinds)
 print("ready", flush=True)
-got = [signal.sigwait(kinds)]
-while more := signal.sigtimedwait(kinds, 1):
+got = []
+while more := signal.sigtimedwait(kinds, 1 if got else 10):
     got.append(more.si_signo)
 print("got", [int(number) for number in got])
 """]
@@ -68,12 +71,20 @@ time.sleep(0.5)
 lull.terminate()
 assert lull.wait() == -signal.SIGTERM
 
-# Ctrl-C arrives once.
-pid, terminal = start_at_terminal(*COUNTER)
-read_until(terminal, b"ready")
-os.write(terminal, b"\x03")
-assert read_until(terminal, b"]").endswith(b"got [2]")
-assert os.waitpid(pid, 0)[1] == 0
+# Each key's signal arrives once, wherever the command has moved to.
+for move in [
+    "pass",
+    "os.setpgid(0, 0)",
+    "os.setsid()",
+    "os.setpgid(0, 0); signal.signal(signal.SIGTTOU, signal.SIG_IGN); os.tcsetpgrp(0, os.getpid())",
+]:
+    for key, kind in [(b"\x03", signal.SIGINT), (b"\x1c", signal.SIGQUIT)]:
+        pid, terminal = start_at_terminal(*COUNTER, move)
+        read_until(terminal, b"ready")
+        os.write(terminal, key)
+        got = read_until(terminal, b"]")
+        assert got.endswith(b"got [%d]" % kind), (move, kind, got)
+        assert os.waitpid(pid, 0)[1] == 0
 
 # Ctrl-C ends a command under timeout, which moves to a process group of its own.
 pid, terminal = start_at_terminal("timeout", "10", "sh", "-c", "echo ready; exec sleep 60")
