@@ -52,8 +52,8 @@ The command
 - If output can't be written, the command gets a broken pipe. Unless standard output's reader just
   left, lull doesn't then exit with 0.
 - SIGINT, SIGQUIT, SIGTERM, SIGHUP, SIGUSR1 and SIGUSR2 are forwarded to the command itself. The
-  first two aren't while lull is a terminal's foreground job, since the keyboard sends them to both.
-  Any other signal that's sent to the whole process group can reach the command twice.
+  first two aren't while both are in a terminal's foreground group, since the keyboard sends them to
+  both. Any other of these that's sent to the whole process group can reach the command twice.
 - If the command has ended within 5 s of a SIGINT, SIGQUIT, SIGTERM or SIGHUP, a stalled reader gets
   2 s more. Otherwise lull waits for its reader, until the next such signal. A stop that has begun is
   finished first.

@@ -50,7 +50,7 @@ pub fn forward(queue: sockets.SignalQueue, child: exec.Child) -> Bool {
       }
 
       // This fails if the command has just ended, and then there's nobody to tell.
-      if not came_from_keyboard(kind) { _ = Exec.signal(child, kind, false) }
+      if not has_had_from_keyboard(child, kind) { _ = Exec.signal(child, kind, false) }
     }
 
     if end_by is some(deadline) and not Stopping.is_under_way() {
@@ -80,24 +80,33 @@ pub fn has_unread_interruption(queue: sockets.SignalQueue) -> Bool {
 
 fn asks_to_end(kind: SignalKind) -> Bool { kind is :int | :quit | :term | :hup }
 
-// The terminal sends Ctrl-C and Ctrl-\ to the whole foreground job, so the command has had them
-// already. Many programs would take a second one as an order to skip their cleanup.
-fn came_from_keyboard(kind: SignalKind) -> Bool {
+// The terminal sends Ctrl-C and Ctrl-\ to its whole foreground group, so a command that's in it
+// with lull has had them already. Many programs would take a second one as an order to skip their
+// cleanup. Some, such as timeout, move to a group of their own, and only get them through lull.
+fn has_had_from_keyboard(child: exec.Child, kind: SignalKind) -> Bool {
   if kind is not :int | :quit { return false }
 
   // If there's no telling, a signal too many is better than one that's lost.
-  stat = io.read("/proc/{Process.pid()}/stat") catch _ { return false }
-  is_in_foreground(stat)
+  own = groups_of(Process.pid()) else return false
+  own.group == own.foreground and groups_of(Exec.pid(child)) == own
+}
+
+// A process's group, and the foreground group of its terminal.
+data Groups { group: Int, foreground: Int }
+
+fn groups_of(pid: Int) -> Groups? {
+  stat = io.read("/proc/{pid}/stat") catch _ { return none }
+  parse_groups(stat)
 }
 
 // Reads a process's line of proc_pid_stat(5). Its name is in parentheses, and can hold anything.
-fn is_in_foreground(stat: [u8]) -> Bool {
-  (_, some(fields)) = stat.cut_last(')') else return false
-  [_state, _parent, group, _session, _terminal, foreground_group, ..] =
-    fields.words().list() else return false
-  group == foreground_group
+fn parse_groups(stat: [u8]) -> Groups? {
+  (_, some(fields)) = stat.cut_last(')') else return none
+  [_state, _parent, group, _session, _terminal, foreground, ..] =
+    fields.words().list() else return none
+  Groups { group: try group.to_int(), foreground: try foreground.to_int() }
 }
 
-expect is_in_foreground("25 (a) b) R 24 25 24 34816 25 4194304")
-expect not is_in_foreground("25 (lull) R 24 25 24 34816 24 4194304")
-expect not is_in_foreground("25 (lull) R 24 24 15 0 -1 4194304")
+expect parse_groups("25 (a) b) R 24 25 24 34816 25 4194304") == Groups { group: 25, foreground: 25 }
+expect parse_groups("25 (lull) R 24 25 24 34816 24 4194304") == Groups { group: 25, foreground: 24 }
+expect parse_groups("25 (lull) R 24 24 15 0 -1 4194304") == Groups { group: 24, foreground: -1 }
