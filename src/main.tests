@@ -143,6 +143,17 @@ test "ten silent minutes are fine while linking, and ten seconds aren't during t
   })
 }
 
+test "steps that end in an ellipsis are told apart" {
+  with_lull(() => {
+    linking: List<ScriptStep> = [:stdout("Linking…\n"), :sleep(10m)]
+    for _ in 0..3 {
+      expect run_build([:stdout("Checking…\n"), :sleep(1s)] + linking).exit_code == 0
+    }
+
+    expect run_build([:stdout("Checking…\n"), :sleep(10s)] + linking).exit_code == 124
+  })
+}
+
 // The pauses are whole seconds apart from every allowance, so the tick can't decide a case.
 type Phase = check | compile | link
 
