@@ -17,6 +17,18 @@ test "words stay, in any language" {
   expect template_of("an 'unclosed quote") == "an 'unclosed quote"
 }
 
+test "a word is kept, whichever mark or symbol it touches" {
+  ascii_marks = "!#$%&()*+,-.:;<=>?@[]^|~".char_list()
+  symbols = List.filled_by(0x1000, at => u32(0x2000 + at)).filter_map(code => Char.of(code))
+  for mark in ascii_marks + symbols + "¡·»。🔗".char_list() {
+    // What these touch is a quotation.
+    if Int(mark) is 0x2018..=0x201f | 0x2039 | 0x203a { continue }
+    for line in ["Linking{mark}", "{mark}Linking", "{mark}{mark}Linking{mark} 7"] {
+      expect template_of(line).contains("Linking")
+    }
+  }
+}
+
 test "progress looks the same however far it has got" {
   expect template_of("waiting.") == template_of("waiting......")
   expect template_of("[==>      ] 20%") == template_of("[=======> ] 85%")
