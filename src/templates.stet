@@ -23,7 +23,7 @@ pub fn template_of(line: [u8]) -> Text {
   var template = List<u8>(), at = 0
   template.reserve(text.size)
   while at < text.size {
-    if quotation_end(text, at) is some(end) {
+    if (quotation_end(text, at) else symbol_end(text, at)) is some(end) {
       add_mark(edit template, mask)
       at = end
     } else if word_end(text, at) is some(end) {
@@ -89,25 +89,36 @@ fn quotation_end(text: [u8], at: Int) -> Int? {
   at + (try text[at + 1..].find(quote)) + 2
 }
 
+// Returns where the symbol that begins at `at` ends, or none if none begins there. A curly quote
+// isn't one. It's part of the word that it touches, so that a quoted name is masked with it.
+fn symbol_end(text: [u8], at: Int) -> Int? {
+  match text[at..] {
+    [templates.symbol_lead, 0x80, 0x98..=0x9f | 0xb9 | 0xba, ..] => none
+    [templates.symbol_lead, 0x80..=0xbf, 0x80..=0xbf, ..] => at + 3
+    else => none
+  }
+}
+
 // Returns where the word that begins at `at` ends, or none if none begins there. A path, a version
-// or a UUID is one word, but the dots after a word aren't part of it.
+// or a UUID is one word, but the dots or symbols after a word aren't part of it.
 fn word_end(text: [u8], at: Int) -> Int? {
-  if not is_in_word(text[at]) { return none }
+  if not is_in_word(text, at) { return none }
   var end = at + 1
   while end < text.size {
-    joins = text[end] is '.' | '-' and end + 1 < text.size and is_in_word(text[end + 1])
-    if not joins and not is_in_word(text[end]) { break }
+    joins = text[end] is '.' | '-' and end + 1 < text.size and is_in_word(text, end + 1)
+    if not joins and not is_in_word(text, end) { break }
     end += 1
   }
 
   end
 }
 
-fn is_in_word(byte: u8) -> Bool {
-  byte is 'a'..='z' | 'A'..='Z' | '0'..='9' | '_' | '/' | 0x80..=0xff
+fn is_in_word(text: [u8], at: Int) -> Bool {
+  text[at] is 'a'..='z' | 'A'..='Z' | '0'..='9' | '_' | '/'
+    or (text[at] >= 0x80 and symbol_end(text, at) is none)
 }
 
-// Numbers, ids, paths, file names, symbols, hashes and parts of dates.
+// Numbers, ids, paths, file names, names in curly quotes, hashes and parts of dates.
 fn is_changing(word: [u8]) -> Bool {
   word.any(byte => byte is '0'..='9' | '/' | '.' or byte == symbol_lead)
     or (word.size >= shortest_hash and word.all(byte => hex_letters.has(byte)))

@@ -8,6 +8,7 @@ test "the changing parts of a line are masked" {
   expect template_of("HEAD is now at deadbee") == "HEAD is now at *"
   expect template_of(`can't find 'left pad' or "right"`) == "can't find * or *"
   expect template_of("unused variable ‘count’") == "unused variable *"
+  expect template_of("Linking… 3→4") == "Linking* *"
 }
 
 test "words stay, in any language" {
