@@ -230,6 +230,16 @@ pub fn Relay.end_line(self) {
 
 // Returns false if the bytes couldn't all be written.
 fn Relay.write(edit self, stream: Stream, bytes: [u8]) -> Bool {
+  // A reader that left is the one loss that can end in exit code 0, so no other passes for it.
+  claim if @loss is some(:reader_left) {
+    old @loss is none | some(:reader_left)
+      and if result {
+        old @loss is some(:reader_left)
+      } else {
+        any io.write_stdout(_) failed cause { cause.reason is :closed }
+      }
+  }
+
   if stream == @beside_messages { @is_mid_line = not bytes.ends_with("\n") }
   match stream {
     :output => io.write_stdout(bytes) catch e {
