@@ -58,8 +58,8 @@ and reading the right file are only tested.
 **Stopping.** There's always a last line, or the start. The command is only stopped once its silence
 is past the allowance of every last line, and never under `--learn`. Otherwise the silence is checked
 between any two looks at the output, and if it's overdue, a stop begins, a report is made and the exit
-code is 124, or 125 if output was lost. Which lines are the last, the report's words, and that the
-signals reach every process are only tested.
+code is 124, or 125 if output was lost. Which lines are the last, the report's words, and that a stop
+runs to its end and reaches every process are only tested.
 
 **Time.** Any output that's read ends a silence. The silence that stops a command is never longer than
 the clock has advanced since the start, or since the beginning of any look that found output. A gap
@@ -76,12 +76,13 @@ lull, and that the file survives crashes and runs at the same time are only test
 **Output.** Unless a loss is reported, what lull writes to standard output during a run is exactly what
 it read from the command for that stream, in order. The same is proved of standard error for each
 round of reading, and lull's own messages go there too. A loss never ends in exit code 0, unless
-standard output's reader just left. That lull reads all that the command wrote is only tested. So are
-how the pipes are set up, that `--pty` changes no bytes, and the `cat` that takes over from lull.
+standard output's reader just left. That lull reads all that the command wrote, and waits for a slow
+reader, is only tested. So are how the pipes are set up, that `--pty` changes no bytes, and the `cat`
+that takes over from lull.
 
 **The exit code.** Whatever is wrong with the history, lull tries to start the command. If that exits
 by itself and no output was lost, lull exits with its code. The codes for a command that's killed or
-can't be started are only tested.
+can't be started are only tested, and so is that your signals reach it.
 
 The proofs take the system's calls and Stet's libraries as they're documented. They don't show that
 lull never panics or hangs: indexes, overflow and the clock's going forward are checked as it runs.
