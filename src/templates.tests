@@ -48,6 +48,10 @@ test "colors, links and other control characters don't count" {
   expect template_of(with_escapes(" \t^[K^")) == ""
 }
 
+test "a stray ESC doesn't swallow the digit after a space" {
+  expect template_of(with_escapes("^ 0")) == template_of(with_escapes("^ 10"))
+}
+
 test "a line's numbers never change its template" (before: Text, a: u32, b: u32, after: Text) {
   expect template_of("{before} {a} {after}") == template_of("{before} {b} {after}")
 }
