@@ -70,7 +70,8 @@ fn escape_end(line: [u8], from: Int) -> Int {
     [']', ..] => rest
       .find_where(byte => byte == bell or byte == escape)
       .map(at => if rest[at] == escape { at - 1 } else { at })
-    else => rest.find_where(byte => byte is not ' '..='/')
+    // A short one, such as a choice of character set. A space ends it, in case the ESC is a stray.
+    else => rest.find_where(byte => byte is not '!'..='/')
   }
 
   from + (last else return line.size) + 1
