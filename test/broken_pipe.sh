@@ -1,0 +1,26 @@
+#!/bin/bash
+# A pipeline ends when its reader leaves, with or without --pty.
+set -euo pipefail
+trap 'echo "failed at line $LINENO" >&2' ERR
+export XDG_STATE_HOME=$PWD/state
+
+# Prints the exit code of a shell line whose output goes to `head -1`.
+code_before_head() { timeout 20 bash -o pipefail -c "$1 | head -1" >out 2>err && echo 0 || echo $?; }
+
+# This takes no notice of write errors.
+echo 'for i in $(seq 25); do echo waiting; sleep 0.2; done' >poll
+for options in "" --pty; do
+  for errors in "" "2>&1"; do
+    [ "$(code_before_head "\"\$PROGRAM\" $options -d 2s sh poll $errors")" = 141 ]
+    [ "$(cat out)" = waiting ]
+    [ ! -s err ]
+  done
+done
+
+# A process whose output goes elsewhere runs on.
+cat - poll >keep <<'END'
+sh -c 'sleep 2; echo kept >kept' >/dev/null 2>&1 &
+END
+[ "$(code_before_head '"$PROGRAM" --pty sh keep')" = 141 ]
+[ "$(cat out)" = waiting ]
+timeout 20 sh -c 'until [ -s kept ]; do sleep 0.1; done'
