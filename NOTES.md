@@ -8,9 +8,6 @@
   folder, unless the user gives a `--name`.
 - A template with too little history gets the default even if one of its few pauses was longer, as
   can happen after `--learn`. That's what the spec says, though the larger of the two would be kinder.
-- Under `--pty`, a command whose reader has left gets write errors and no SIGPIPE, so one that ignores
-  them runs on, as in `lull --pty ./poll.sh | head`. lull can't tell which process is writing. It could
-  send them all SIGHUP, as a closed terminal does, but that would end those that weren't writing too.
 - `kill -INT` does nothing to the command while it and lull are in a terminal's foreground, since lull
   can't tell that from Ctrl-C. Forwarding it would make each Ctrl-C arrive twice.
 - Chinese and Japanese have no spaces, so a phrase with a digit in it is masked whole, and such steps
@@ -26,6 +23,8 @@
    shown the last line beside its usual pauses.
 6. Time that I spend with the job suspended, or not reading its output, isn't held against it.
 7. A crash, or two runs at once, never damages or loses what was learned.
+8. When my reader leaves, a command that keeps writing gets SIGPIPE, with or without `--pty`, and a
+   process that isn't the command's never gets it from lull.
 
 ## Other rules
 Lines and pauses
@@ -56,8 +55,10 @@ Learning
 The command
 - If lull's standard output and error lead to one place, the command's share a pipe and keep their
   order. Otherwise `--pty` is only for standard output.
-- If output can't be written, the command gets a broken pipe, or under `--pty` a write error. Unless
-  standard output's reader just left, lull doesn't then exit with 0.
+- If output can't be written, for whatever reason, the command gets a broken pipe. Unless standard
+  output's reader just left, lull doesn't then exit with 0.
+- Under `--pty`, that's README.md's one SIGPIPE. A process that lives through it or wasn't sent it gets
+  write errors from then on.
 - SIGINT, SIGQUIT, SIGTERM, SIGHUP, SIGUSR1 and SIGUSR2 are forwarded to the command itself. The
   first two aren't while both are in a terminal's foreground group, since the keyboard sends them to
   both. Any other of these that's sent to the whole process group can reach the command twice.
@@ -68,8 +69,9 @@ The command
 - A command that moves to its own process group, as `timeout` does, is in the background, as it would
   be in a script. It can't read the terminal, and Ctrl-Z doesn't suspend it.
 - lull ends when the command does. Processes that it left running aren't stopped or watched, and a
-  `cat` carries their output on.
-- A stop spares the children that lull had before the command, but not what they orphan during the run.
+  `cat` carries their output on. Under `--pty`, they get no SIGPIPE if that `cat`'s reader leaves.
+- The children that lull had before the command aren't the command's, but what they orphan during the
+  run is taken to be.
 - A process that lull's user may not signal, as under sudo, survives a stop, and lull says so.
 - The command doesn't get variables whose names begin with `STET_`, which the runtime holds back. A
   script needs a `#!` line.

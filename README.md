@@ -47,6 +47,14 @@ When an allowance runs out, the command and everything that it started get SIGTE
 The exit code is the command's, or 124 if it was stopped, 125 if lull itself failed, 126 if the
 command can't be run, and 127 if it wasn't found. NOTES.md has the finer rules.
 
+## When your reader leaves
+In `lull ./poll | head -1`, the command gets SIGPIPE, as it would without lull. Under `--pty`, lull
+can't tell who is writing. So when that terminal's output can't be passed on, each of the command's
+processes whose standard output or error is then that terminal gets one SIGPIPE. That has two limits:
+- A process that holds the terminal gets the signal even if it wasn't writing.
+- One whose output is redirected just then, as `sh`'s can be while it runs `check >/dev/null`, only gets
+  write errors. So does one that lull may not look into, as under sudo.
+
 ## What's proved
 Each of these holds for every input, and is followed by where its proof stops.
 

@@ -76,6 +76,25 @@ fn Family.signal(self, child: exec.Child, kinds: [unix.SignalKind]) {
   }
 }
 
+// Sends one SIGPIPE to each of them whose standard output or error is this terminal.
+pub fn Family.break_pipe(self, terminal: Path) {
+  // The task has been canceled if lull gave up on a stalled reader.
+  as_cleanup(() => {
+    for member in @members().filter(member => member.writes_to(terminal)) {
+      // This fails if the process has just ended, or is another user's.
+      _ = ProcessControl.signal_exact(member.pid, member.start_time, :pipe)
+    }
+  })
+}
+
+// This is false of a process whose descriptors lull may not see.
+fn Member.writes_to(self, terminal: Path) -> Bool {
+  [1, 2].any(descriptor => {
+    link: Path = "/proc/{@pid}/fd/{descriptor}"
+    io.is_same_file(link.any_links(), terminal) catch _ { false }
+  })
+}
+
 fn Family.members(self) -> List<Member> {
   var children = children_by_parent(), members = List<Member>()
   members.append(children.swap_remove(Process.pid()) else [])

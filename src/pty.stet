@@ -9,8 +9,14 @@ import system
 
 const usual_size = (80, 24)
 
-// `size` is in columns and rows.
-pub type Pty { pub readonly ours: net.ConnId, pub readonly theirs: net.ConnId, size: (Int, Int) }
+pub type Pty {
+  pub readonly ours: net.ConnId,
+  pub readonly theirs: net.ConnId,
+  // The file that `theirs` is, such as /dev/pts/3, unless the system can't say.
+  pub readonly device: Path?,
+  // In columns and rows.
+  size: (Int, Int),
+}
 
 pub fn Pty.open() -> Pty fails system.FsError {
   size = real_size()
@@ -20,10 +26,16 @@ pub fn Pty.open() -> Pty fails system.FsError {
       var modes = exec.TerminalModes {}
       modes.set([:opost], false)
       if Exec.set_modes(theirs, modes) is :failed(cause) { fail cause }
-      Pty { ours: ours.into_id(), theirs: theirs.into_id(), size }
+      device = device_of(theirs)
+      Pty { ours: ours.into_id(), theirs: theirs.into_id(), device, size }
     }
     :failed(cause) => fail cause
   }
+}
+
+fn device_of(terminal: net.Conn) -> Path? {
+  :ok(name) = Exec.terminal_name(terminal) else return none
+  "/dev/pts/{try name.strip_prefix("/dev/pts/")}"
 }
 
 // Keeps it the size of the real terminal. The command has had that one's SIGWINCH, but too early to

@@ -3,6 +3,7 @@ import exec
 import io
 import net
 import tasks
+import ./family { Family }
 import ./messages { say }
 import ./pty { Pty }
 import ./watch { Stream }
@@ -22,6 +23,9 @@ data Chunk { stream: Stream, bytes: List<u8>, is_last: Bool }
 pub type Relay {
   // The channels that haven't ended yet.
   channels: List<Channel>,
+  processes: Family,
+  // The terminal that standard output's channel comes from, under --pty.
+  device: Path?,
   // Unlike `Stderr.write`, a write to this lets other tasks run. It's none if it couldn't be
   // opened.
   standard_error: net.ConnId?,
@@ -51,7 +55,7 @@ pub fn wiring(terminal: Pty?) -> Wiring {
   }
 }
 
-pub fn Relay.new(child: exec.Child, terminal: Pty?) -> Relay {
+pub fn Relay.new(child: exec.Child, processes: Family, terminal: Pty?) -> Relay {
   // Each of the command's pipes, and the terminal, is carried to the stream that it stands for.
   claim every Exec.stream(_, kind) returned source {
     if source is some(pipe) {
@@ -85,7 +89,7 @@ pub fn Relay.new(child: exec.Child, terminal: Pty?) -> Relay {
 
   standard_error: net.ConnId? = if Exec.standard_stream(:error) is :ok(conn) { conn } else { none }
   beside_messages: Stream = if channels.size == 1 { :output } else { :error }
-  Relay { channels, standard_error, beside_messages }
+  Relay { channels, processes, device: terminal?.device, standard_error, beside_messages }
 }
 
 // Waits until there may be output, `child` ends or `limit` has passed. Returns how long that took.
@@ -153,7 +157,12 @@ pub fn Relay.pass_on(edit self, hear: fn(Stream, [u8])) -> Int {
     is_written = chunk.bytes.is_empty() or @write(chunk.stream, chunk.bytes)
 
     // Closing a channel whose output can't be written gives the command the broken pipe that it
-    // would have had without lull.
+    // would have had without lull. A terminal would only give it write errors, so lull sends the
+    // signal. That comes first, so that nothing gets to complain of those errors.
+    if not is_written and channel.stream is :output and @device is some(device) {
+      @processes.break_pipe(device)
+    }
+
     if is_written and not chunk.is_last {
       @channels.push(channel)
     } else {

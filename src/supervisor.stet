@@ -50,9 +50,10 @@ pub fn run(job: Job, edit silences: Watch) -> Outcome {
       and Clock.monotonic returned current.timer.last_look
   }
 
-  // Apart from a stop, the command only gets forwarded signals, and news of a terminal's size.
+  // Apart from a stop, the command only gets forwarded signals, news of a terminal's size, and the
+  // SIGPIPE that a terminal doesn't send.
   claim never uses Exec.signal except [Family.stop, signals.forward, Pty.follow_size]
-  claim never uses ProcessControl.signal_exact except [Family.stop]
+  claim never uses ProcessControl.signal_exact except [Family.stop, Family.break_pipe]
 
   // A stop is reported as one, and nothing else is.
   claim if succeeds { (result.ending is :stopped(_)) == (Family.stop called) }
@@ -104,7 +105,7 @@ pub fn run(job: Job, edit silences: Watch) -> Outcome {
       child: child.id(),
       processes,
       terminal,
-      output: Relay.new(child, terminal),
+      output: Relay.new(child, processes, terminal),
       timer: Stopwatch.new(Clock.monotonic()),
     }
 
