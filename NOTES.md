@@ -58,7 +58,8 @@ The command
 - If output can't be written, for whatever reason, the command gets a broken pipe. Unless standard
   output's reader just left, lull doesn't then exit with 0.
 - Under `--pty`, that's README.md's one SIGPIPE. A process that lives through it or wasn't sent it gets
-  write errors from then on.
+  write errors from then on. An orphan that holds the terminal moments later, up to about 0.1 s, may
+  get it too, since lull can't tell it from one that was started just before.
 - SIGINT, SIGQUIT, SIGTERM, SIGHUP, SIGUSR1 and SIGUSR2 are forwarded to the command itself. The
   first two aren't while both are in a terminal's foreground group, since the keyboard sends them to
   both. Any other of these that's sent to the whole process group can reach the command twice.

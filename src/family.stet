@@ -15,6 +15,9 @@ pub const poll_interval = 20ms
 // A process that outlasts SIGKILL by this much is another user's, or is stuck in the kernel.
 const kill_wait = 5s
 
+// A process that ignores SIGPIPE and keeps leaving orphans mustn't keep lull searching for them.
+const max_searches = 5
+
 // The start time tells a process from a later one that has the same id.
 data Member { pid: Int, start_time: Int }
 
@@ -77,12 +80,23 @@ fn Family.signal(self, child: exec.Child, kinds: [unix.SignalKind]) {
 }
 
 // Sends one SIGPIPE to each of them whose standard output or error is this terminal.
+//
+// A process may fork between being found and being signaled, so this searches again for the orphans
+// that it leaves. It doesn't look below one that lived, whose new children may be its cleanup.
 pub fn Family.break_pipe(self, terminal: Path) {
   // The task has been canceled if lull gave up on a stalled reader.
   as_cleanup(() => {
-    for member in @members().filter(member => member.writes_to(terminal)) {
-      // This fails if the process has just ended, or is another user's.
-      _ = ProcessControl.signal_exact(member.pid, member.start_time, :pipe)
+    var seen = List<Member>()
+    for _ in 0..max_searches {
+      members = @members(except: seen)
+      holders = members.filter(member => member.writes_to(terminal))
+      for holder in holders {
+        // This fails if the process has just ended, or is another user's.
+        _ = ProcessControl.signal_exact(holder.pid, holder.start_time, :pipe)
+      }
+
+      if holders.is_empty() or tasks.sleep(poll_interval) is not :woke { break }
+      seen.append(members)
     }
   })
 }
@@ -95,10 +109,11 @@ fn Member.writes_to(self, terminal: Path) -> Bool {
   })
 }
 
-fn Family.members(self) -> List<Member> {
+// Leaves out those of lull's children that are in `except`, and all that's below them.
+fn Family.members(self, except: [Member] = []) -> List<Member> {
   var children = children_by_parent(), members = List<Member>()
   members.append(children.swap_remove(Process.pid()) else [])
-  members.retain(member => not @strangers.has(member))
+  members.retain(member => not @strangers.has(member) and not except.has(member))
 
   var next = 0
   while next < members.size {

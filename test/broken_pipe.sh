@@ -24,3 +24,28 @@ END
 [ "$(code_before_head '"$PROGRAM" --pty sh keep')" = 141 ]
 [ "$(cat out)" = waiting ]
 timeout 20 sh -c 'until [ -s kept ]; do sleep 0.1; done'
+
+# One that a script starts while lull is looking for the terminal's holders isn't missed.
+cat >spawn <<'END'
+echo waiting; sleep 1; echo unread
+for i in $(seq 200); do (sleep 3; touch missed) & done
+wait
+END
+[ "$(code_before_head '"$PROGRAM" --pty sh spawn')" = 141 ]
+sleep 4
+[ ! -e missed ]
+
+# But one that it starts to tidy up after the signal is left alone.
+cat - poll >tidy <<'END'
+trap 'sleep 1 && exit 9' PIPE
+END
+[ "$(code_before_head '"$PROGRAM" --pty sh tidy')" = 9 ]
+
+# A command that ignores the signal runs on until it notices the write errors, however many orphans
+# it leaves meanwhile.
+cat >deaf <<'END'
+trap '' PIPE
+while echo waiting; do (sleep 0.1 &); done
+exit 5
+END
+[ "$(code_before_head '"$PROGRAM" --pty sh deaf')" = 5 ]
