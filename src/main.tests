@@ -154,6 +154,22 @@ test "steps that end in an ellipsis are told apart" {
   })
 }
 
+test "steps in Chinese are told apart, whatever their numbers" {
+  with_lull(() => {
+    for _ in 0..3 {
+      expect run_build([:stdout("正在检查第3个文件\n")]).exit_code == 0
+    }
+
+    expect run_build([:stdout("正在链接12个目标\n"), :sleep(2s)], "--slack 500ms")
+      == CommandResult { stdout: "正在链接12个目标\n" }
+
+    hung =
+      run_build([:stdout("正在检查第47个文件\n"), :sleep(3s), :stdout("late\n")], "--slack 500ms")
+    expect hung.exit_code == 124 and hung.stdout == "正在检查第47个文件\n"
+    expect hung.stderr.contains("(learned)")
+  })
+}
+
 // The pauses are whole seconds apart from every allowance, so the tick can't decide a case.
 type Phase = check | compile | link
 
