@@ -30,6 +30,87 @@ test "a word is kept, whichever mark or symbol it touches" {
   }
 }
 
+test "Chinese and Japanese stay, and what's between them may be masked" {
+  expect template_of("正在检查第3个文件") == "正在检查第*个文件"
+  expect template_of("正在链接12个目标") == "正在链接*个目标"
+  expect template_of("src/a.cをコンパイル中") == "*をコンパイル中"
+  expect template_of("正在“链接”src/报告2.txt") == "正在*链接*报告*"
+  for quote in ["'", "\"", "`"] {
+    expect template_of("找不到{quote}报告{quote}了") == "找不到*了"
+  }
+}
+
+test "each character from U+3000 to U+9FFF stays beside a number, and none near them does" {
+  for code in 0x2f00..0xa100 {
+    char = Char.of(u32(code)) else panic("the surrogates come later")
+    expected = if code is 0x3000..=0x9fff { "*{char}{char}*" } else { "*" }
+    expect template_of("1{char}{char}2") == expected
+  }
+}
+
+fn is_cjk(char: Char) -> Bool { Int(char) is 0x3000..=0x9fff }
+
+type CjkCode = u32 where 0x3000 <= it <= 0x9fff
+
+fn char_of(code: CjkCode) -> Char { Char.of(code) else panic("it isn't a surrogate") }
+
+// One of each kind of thing that masking knows, apart from straight quotes.
+table Piece | text: Str {
+  word      | "make"
+  accent    | "é"
+  number    | "12"
+  slash     | "/"
+  dot       | "."
+  dash      | "-"
+  space     | " "
+  bracket   | "["
+  hash      | "deadbee"
+  month     | "Jan"
+  symbol    | "…"
+  curly     | "“"
+  wide      | "："
+}
+
+fn text_of(pieces: [Piece]) -> Text { pieces.map(piece => piece.text).join("") }
+
+test "what's between Chinese or Japanese characters is masked as if spaces surrounded it" (
+  parts: List<(List<Piece>, CjkCode)>,
+) {
+  var line = "", expected = ""
+  for (pieces, code) in parts {
+    line.add("{text_of(pieces)}{char_of(code)}")
+    expected.add("{template_of(" {text_of(pieces)} ")}{char_of(code)}")
+  }
+
+  expect template_of(line).replace(" ", "") == expected.replace(" ", "")
+}
+
+test "no unquoted Chinese or Japanese character is lost, whatever bytes are around it" (
+  parts: List<(List<u8>, CjkCode)>,
+) {
+  var line = List<u8>()
+  for (bytes, code) in parts {
+    // A ] could begin a window title, which isn't part of the line.
+    line.extend(bytes.filter(byte => byte is not '"' | '\'' | '`' | ']'))
+    line.extend("{char_of(code)}")
+  }
+
+  expect template_of(line).char_list().filter(char => is_cjk(char))
+    == line.utf8_lossy().char_list().filter(char => is_cjk(char))
+}
+
+test "a number in Chinese or Japanese never changes the template" (
+  before: List<Piece>,
+  after: List<Piece>,
+  code: CjkCode,
+  a: u32,
+  b: u32,
+) {
+  start = "{char_of(code)}{text_of(before)}"
+  end = "{text_of(after)}{char_of(code)}"
+  expect template_of("{start}{a}{end}") == template_of("{start}{b}{end}")
+}
+
 test "progress looks the same however far it has got" {
   expect template_of("waiting.") == template_of("waiting......")
   expect template_of("[==>      ] 20%") == template_of("[=======> ] 85%")
@@ -50,6 +131,12 @@ test "colors, links and other control characters don't count" {
 
 test "a stray ESC doesn't swallow the digit after a space" {
   expect template_of(with_escapes("^ 0")) == template_of(with_escapes("^ 10"))
+}
+
+test "a stray ESC doesn't swallow Chinese, though a window title does" {
+  expect template_of(with_escapes("^链接")) == "链接"
+  expect template_of(with_escapes("^[1;链接 app")) == "链接 app"
+  expect template_of(concat([with_escapes("^]0;标题"), [bell], "链接"])) == "链接"
 }
 
 test "a line's numbers never change its template" (before: Text, a: u32, b: u32, after: Text) {
