@@ -10,8 +10,6 @@
   can happen after `--learn`. That's what the spec says, though the larger of the two would be kinder.
 - `kill -INT` does nothing to the command while it and lull are in a terminal's foreground, since lull
   can't tell that from Ctrl-C. Forwarding it would make each Ctrl-C arrive twice.
-- Chinese and Japanese have no spaces, so a phrase with a digit in it is masked whole, and such steps
-  share one allowance. Masking only the digits would leave file names in those scripts unmasked.
 
 ## Rules that must always hold
 1. Once a kind of line has been learned, my command is never stopped after it for a pause that's no
@@ -25,6 +23,8 @@
 7. A crash, or two runs at once, never damages or loses what was learned.
 8. When my reader leaves, a command that keeps writing gets SIGPIPE, with or without `--pty`, and a
    process that isn't the command's never gets it from lull.
+9. Lines whose first 512 bytes differ in unquoted Chinese or Japanese words never share a template, and
+   lines that differ only in their numbers do.
 
 ## Other rules
 Lines and pauses
@@ -32,6 +32,10 @@ Lines and pauses
 - The start of a run is a template of its own, and the pause between the last line and the exit counts.
 - A line counts before it has ended, and a carriage return ends one. A blank line leaves the line
   before it in force. Colors don't count, and nor does anything after a line's first 512 bytes.
+- A number is made of the digits 0 to 9, so `三` and the full-width `３` aren't numbers. One that grows
+  by a digit moves the cut at 512 bytes, which can change a longer line's template.
+- Only U+3000 to U+9FFF count as Chinese or Japanese. Half-width katakana and the rare characters
+  outside that range are masked with a number that they touch, as other letters are.
 - If the two streams' latest lines came within 50 ms, both are the last line. The pause is remembered
   for both, the larger allowance applies, and the report shows both. Time that lull spends passing
   output on isn't part of the 50 ms, since it can't tell in which order lines came meanwhile.

@@ -30,6 +30,10 @@ Each line becomes a *template*, with its numbers, paths, file names, hashes and 
 template, and a template keeps those of its last 50 runs. Once it has three, its allowance is twice
 the longest plus five seconds. Until then it gets the default.
 
+Chinese and Japanese characters (U+3000 to U+9FFF) stay in a template, except within straight quotes or
+backticks. What stands between them is masked or kept as if spaces surrounded it, so `正在检查第3个文件`
+is `正在检查第*个文件`. The limit is that file names in those scripts aren't fully masked.
+
 When an allowance runs out, the command and everything that it started get SIGTERM, and then SIGKILL.
 
 | Option | What it does |

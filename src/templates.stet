@@ -26,6 +26,9 @@ pub fn template_of(line: [u8]) -> Text {
     if (quotation_end(text, at) else symbol_end(text, at)) is some(end) {
       add_mark(edit template, mask)
       at = end
+    } else if cjk_end(text, at) is some(end) {
+      template.extend(text[at..end])
+      at = end
     } else if word_end(text, at) is some(end) {
       word = text[at..end]
       if is_changing(word) { add_mark(edit template, mask) } else { template.extend(word) }
@@ -74,7 +77,16 @@ fn escape_end(line: [u8], from: Int) -> Int {
     else => rest.find_where(byte => byte is not '!'..='/')
   }
 
-  from + (last else return line.size) + 1
+  end = if last is some(at) { from + at + 1 } else { line.size }
+
+  // Only a title or a link can hold Chinese or Japanese, so any other sequence ends before it.
+  if rest is not [']', ..] {
+    for at in from..end {
+      if cjk_end(line, at) is not none { return at }
+    }
+  }
+
+  end
 }
 
 // A run of one mark counts as one, so that padding, dots and bars of any length look alike.
@@ -100,6 +112,13 @@ fn symbol_end(text: [u8], at: Int) -> Int? {
   }
 }
 
+// Returns where the character from U+3000 to U+9FFF that begins at `at` ends, or none if none
+// begins there. Chinese and Japanese have no spaces, so each of these is kept, and is no part of a
+// word.
+fn cjk_end(text: [u8], at: Int) -> Int? {
+  if text[at..] is [0xe3..=0xe9, 0x80..=0xbf, 0x80..=0xbf, ..] { at + 3 } else { none }
+}
+
 // Returns where the word that begins at `at` ends, or none if none begins there. A path, a version
 // or a UUID is one word, but the dots or symbols after a word aren't part of it.
 fn word_end(text: [u8], at: Int) -> Int? {
@@ -116,7 +135,7 @@ fn word_end(text: [u8], at: Int) -> Int? {
 
 fn is_in_word(text: [u8], at: Int) -> Bool {
   text[at] is 'a'..='z' | 'A'..='Z' | '0'..='9' | '_' | '/'
-    or (text[at] >= 0x80 and symbol_end(text, at) is none)
+    or (text[at] >= 0x80 and symbol_end(text, at) is none and cjk_end(text, at) is none)
 }
 
 // Numbers, ids, paths, file names, names in curly quotes, hashes and parts of dates.
