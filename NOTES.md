@@ -16,7 +16,8 @@
    longer than a remembered one.
 2. A kind of line with too little history gets exactly my default.
 3. A run that failed, was stopped or was interrupted teaches nothing.
-4. My command's output arrives byte for byte, and I get its exit code.
+4. My command gets exactly the arguments that I typed, and I get its output byte for byte and its exit
+   code.
 5. When a silence outlasts its allowance, the command and all that it started are stopped, and I'm
    shown the last line beside its usual pauses.
 6. Time that I spend with the job suspended, or not reading its output, isn't held against it.
@@ -78,5 +79,6 @@ The command
 - The children that lull had before the command aren't the command's, but what they orphan during the
   run is taken to be.
 - A process that lull's user may not signal, as under sudo, survives a stop, and lull says so.
-- The command doesn't get variables whose names begin with `STET_`, which the runtime holds back. A
-  script needs a `#!` line.
+- The command doesn't get variables whose names begin with `STET_`, which the runtime holds back.
+- A file that the kernel won't run goes to `/bin/sh`, unless it can't be read, begins with `#!` or as an
+  ELF binary does, or has a NUL in its first line, within 256 bytes. Those give 126.

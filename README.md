@@ -5,7 +5,8 @@ point. A build may be silent for ten minutes while it links, yet ten silent seco
 checks mean trouble.
 
 To build it, run `stet release -o out/lull`, and put `out/lull` on your PATH. Then put `lull` in front
-of a command, as in `lull make all`. Its output, input and exit code pass through.
+of a command, as in `lull make all`. Its output, input and exit code pass through. A script with no
+`#!` line is run by `/bin/sh`.
 
 ## Try it
 This build's checks take as long as `$CHECKS` says. Three good runs teach lull, and the fourth hangs.

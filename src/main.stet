@@ -232,7 +232,8 @@ fn end_like_command(signal: Int) -> u8 {
 fn report_not_started(program: Str, reason: NotStarted) -> u8 {
   match reason {
     :missing => complain(missing_code, "{program}: command not found")
-    :not_runnable => complain(not_runnable_code, "{program}: not a binary, and has no #! line")
+    :not_runnable =>
+      complain(not_runnable_code, "{program}: not a program that this machine can run")
     :refused(cause) => complain(not_runnable_code, "{program}: {cause}")
     :no_pty(cause) => complain(own_failure_code, "can't open a pseudo-terminal: {cause}")
   }

@@ -7,6 +7,7 @@ import tasks
 import ./family { Family }
 import ./pty { Pty }
 import ./relay { Relay }
+import ./scripts
 import ./signals { StopState, Stopping }
 import ./stopwatch { Stopwatch, tick }
 import ./watch { Watch }
@@ -300,7 +301,13 @@ fn start(job: Job, wiring: relay.Wiring) -> exec.Child {
     passes_inherited_fds: true,
   }
 
-  match exec.start(exec.any_program(job.program, job.arguments), options) {
+  var attempt = exec.start(exec.any_program(job.program, job.arguments), options)
+  if attempt is :not_runnable and scripts.find(job.program) is some(script) {
+    words = [exec.path_argument(script)] + job.arguments
+    attempt = exec.start(exec.any_program("/bin/sh", words), options)
+  }
+
+  match take attempt {
     :started(child) => child
     :not_runnable => fail NotStarted.not_runnable
     :failed(:missing) => fail NotStarted.missing
