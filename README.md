@@ -93,9 +93,14 @@ standard output's reader just left. That lull reads all that the command wrote, 
 reader, is only tested. So are how the pipes are set up, that `--pty` changes no bytes, and the `cat`
 that takes over from lull.
 
+**SIGPIPE.** The signal for a terminal's holders is only sent when standard output couldn't be written,
+and only to processes that were found to be the command's and to hold that terminal. Finding them, and
+that each of them gets it just once, are only tested.
+
 **The exit code.** Whatever is wrong with the history, lull tries to start the command. If that exits
 by itself and no output was lost, lull exits with its code. The codes for a command that's killed or
-can't be started are only tested, and so is that your signals reach it.
+can't be started are only tested. So are running a script with no `#!` line, and that your arguments
+and signals reach the command.
 
 The proofs take the system's calls and Stet's libraries as they're documented. They don't show that
 lull never panics or hangs: indexes, overflow and the clock's going forward are checked as it runs.

@@ -84,6 +84,13 @@ fn Family.signal(self, child: exec.Child, kinds: [unix.SignalKind]) {
 // A process may fork between being found and being signaled, so this searches again for the orphans
 // that it leaves. It doesn't look below one that lived, whose new children may be its cleanup.
 pub fn Family.break_pipe(self, terminal: Path) {
+  // It sends nothing else, and only to a process that was found among them and holds the terminal.
+  claim before ProcessControl.signal_exact(pid, start_time, kind) {
+    kind is :pipe
+      and (any Family.members(_, _) returned found { found.has(Member { pid, start_time }) })
+      and Member.writes_to(Member { pid, start_time }, terminal) returned true
+  }
+
   // The task has been canceled if lull gave up on a stalled reader.
   as_cleanup(() => {
     var seen = List<Member>()

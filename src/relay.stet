@@ -139,6 +139,10 @@ pub fn Relay.pass_on(edit self, hear: fn(Stream, [u8])) -> Int {
       and every Stderr.write(_) returned status { status is :done }
   }
 
+  // lull sends SIGPIPE just when a terminal's output couldn't be written.
+  claim (Family.break_pipe called)
+    == (old @device is not none and Relay.write(_, :output, _) returned false)
+
   // The count is 0 only if nothing came.
   claim result == received(:output).size + received(:error).size
 

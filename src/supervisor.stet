@@ -55,6 +55,7 @@ pub fn run(job: Job, edit silences: Watch) -> Outcome {
   // SIGPIPE that a terminal doesn't send.
   claim never uses Exec.signal except [Family.stop, signals.forward, Pty.follow_size]
   claim never uses ProcessControl.signal_exact except [Family.stop, Family.break_pipe]
+  claim never uses Family.break_pipe except [Relay.pass_on]
 
   // A stop is reported as one, and nothing else is.
   claim if succeeds { (result.ending is :stopped(_)) == (Family.stop called) }
