@@ -1,20 +1,13 @@
 # Notes
 
 ## Open questions
-- The spec stops a command at an unusual silence, and learns only from successful runs. So a step
-  that has become slower for a good reason would be stopped every time, and never be learned. The
-  answer here is `--learn`, which runs once without stopping anything.
-- The spec doesn't say whose history a run uses. Here it's that of the same command line in the same
-  folder, unless the user gives a `--name`.
-- A template with too little history gets the default even if one of its few pauses was longer, as
-  can happen after `--learn`. That's what the spec says, though the larger of the two would be kinder.
-- `kill -INT` does nothing to the command while it and lull are in a terminal's foreground, since lull
-  can't tell that from Ctrl-C. Forwarding it would make each Ctrl-C arrive twice.
+None.
 
 ## Rules that must always hold
 1. Once a kind of line has been learned, my command is never stopped after it for a pause that's no
    longer than a remembered one.
-2. A kind of line with too little history gets exactly my default.
+2. A kind of line with too little history gets exactly my default, even if one of its few pauses was
+   longer.
 3. A run that failed, was stopped or was interrupted teaches nothing.
 4. My command gets exactly the arguments that I typed, and I get its output byte for byte and its exit
    code.
@@ -47,14 +40,17 @@ Learning
   output, even if the command exits with 0.
 - Nor does it if lull was suspended or kept waiting by its reader for over 1.25 s at a stretch, and
   lull says so. Such a stretch counts as at most 0.3 s of silence.
-- Runs with `--pty` have a separate history.
+- `--learn` is the way to teach a step that has become slower. Without it, the step is stopped each time.
+- Each command line in each folder has its own history, unless it's given a `--name`. Runs with `--pty`
+  have a separate one.
 - Past 10,000 templates in a run, a new one is only remembered if a pause of 1 s or more follows it.
   A history with over 10,000 forgets those that weren't in the latest run, unless they have such a
   pause and were in one of the last 50.
 - If a history can't be found, read or saved, lull says so, and the command runs and keeps its exit
   code. It can't be found with no home folder and no `--state`, or in a deleted working folder with no
   `--name`. `--show` and `--forget` then exit with 125.
-- A damaged file is left alone until `--forget`.
+- A damaged file is left alone until `--forget`. A history has no checksum, so a byte that's changed
+  from outside may go unnoticed.
 - A history holds the unmasked words of the output, so only its owner can read it.
 
 The command
@@ -67,7 +63,8 @@ The command
   get it too, since lull can't tell it from one that was started just before.
 - SIGINT, SIGQUIT, SIGTERM, SIGHUP, SIGUSR1 and SIGUSR2 are forwarded to the command itself. The
   first two aren't while both are in a terminal's foreground group, since the keyboard sends them to
-  both. Any other of these that's sent to the whole process group can reach the command twice.
+  both. So `kill -INT` isn't forwarded then either. Any other of these that's sent to the whole process
+  group can reach the command twice.
 - If the command has ended within 5 s of a SIGINT, SIGQUIT, SIGTERM or SIGHUP, a stalled reader gets
   2 s more. Otherwise lull waits for its reader, until the next such signal. A stop that has begun is
   finished first.
@@ -79,6 +76,7 @@ The command
 - The children that lull had before the command aren't the command's, but what they orphan during the
   run is taken to be.
 - A process that lull's user may not signal, as under sudo, survives a stop, and lull says so.
-- The command doesn't get variables whose names begin with `STET_`, which the runtime holds back.
+- The command doesn't get variables whose names begin with `STET_`, which the runtime holds back. Nor
+  does it inherit an ignored SIGPIPE.
 - A file that the kernel won't run goes to `/bin/sh`, unless it can't be read, begins with `#!` or as an
   ELF binary does, or has a NUL in its first line, within 256 bytes. Those give 126.

@@ -52,6 +52,9 @@ When an allowance runs out, the command and everything that it started get SIGTE
 The exit code is the command's, or 124 if it was stopped, 125 if lull itself failed, 126 if the
 command can't be run, and 127 if it wasn't found. NOTES.md has the finer rules.
 
+To end a run from elsewhere, send lull SIGTERM. `kill -INT` isn't forwarded while lull and the command
+are in a terminal's foreground, since lull can't tell it from Ctrl-C.
+
 ## When your reader leaves
 In `lull ./poll | head -1`, the command gets SIGPIPE, as it would without lull. Under `--pty`, lull
 can't tell who is writing. So when that terminal's output can't be passed on, each of the command's
