@@ -134,8 +134,12 @@ fn word_end(text: [u8], at: Int) -> Int? {
 }
 
 fn is_in_word(text: [u8], at: Int) -> Bool {
-  text[at] is 'a'..='z' | 'A'..='Z' | '0'..='9' | '_' | '/'
-    or (text[at] >= 0x80 and symbol_end(text, at) is none and cjk_end(text, at) is none)
+  // No lower byte begins either, so most text is spared these tests.
+  if text[at] >= symbol_lead {
+    return symbol_end(text, at) is none and cjk_end(text, at) is none
+  }
+
+  text[at] is 'a'..='z' | 'A'..='Z' | '0'..='9' | '_' | '/' or text[at] >= 0x80
 }
 
 // Numbers, ids, paths, file names, names in curly quotes, hashes and parts of dates.
