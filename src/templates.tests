@@ -48,7 +48,9 @@ test "each character from U+3000 to U+9FFF stays beside a number, and none near 
   }
 }
 
-fn is_cjk(char: Char) -> Bool { Int(char) is 0x3000..=0x9fff }
+fn cjk_in(text: [u8]) -> List<Char> {
+  text.utf8_lossy().char_list().filter(char => Int(char) is 0x3000..=0x9fff)
+}
 
 type CjkCode = u32 where 0x3000 <= it <= 0x9fff
 
@@ -95,8 +97,20 @@ test "no unquoted Chinese or Japanese character is lost, whatever bytes are arou
     line.extend("{char_of(code)}")
   }
 
-  expect template_of(line).char_list().filter(char => is_cjk(char))
-    == line.utf8_lossy().char_list().filter(char => is_cjk(char))
+  kept = cjk_in(template_of(line))
+  expect kept == cjk_in(visible(line))
+
+  // The template can have more of them than the line, as the next test shows.
+  var missing = cjk_in(line)
+  for char in kept {
+    if missing.first() == char { _ = missing.remove(0) }
+  }
+
+  expect missing == []
+}
+
+test "a character counts even with an escape sequence between its bytes" {
+  expect template_of([0xe3, 0x80, escape, 0, 0x80]) == "\u{3000}"
 }
 
 test "a number in Chinese or Japanese never changes the template" (
