@@ -1,13 +1,17 @@
 # Notes
 
 ## Open questions
-None.
+1. Should a flood of noise into a slow reader be stopped on time? Rules 6 and 10 clash there, since a
+   healthy command that's waiting for its reader looks the same as one that's stuck. Rule 6 wins: the
+   stop comes late, by the time that lull spent waiting.
+2. Should an unfinished line always count as what it matches so far? Noise that's always read up to
+   the middle of a line would then never be stopped. Rule 10 wins, in the one case given under Rules.
 
 ## Rules that must always hold
 1. Once a kind of line has been learned, my command is never stopped after it for a pause that's no
    longer than a remembered one.
-2. A kind of line with too little history gets exactly my default, even if one of its few pauses was
-   longer.
+2. A kind of line with too little history gets exactly my default, or its `allow` rule's time, even if
+   one of its few pauses was longer.
 3. A run that failed, was stopped or was interrupted teaches nothing.
 4. My command gets exactly the arguments that I typed, and I get its output byte for byte and its exit
    code.
@@ -18,11 +22,15 @@ None.
 8. When my reader leaves, a command that keeps writing gets SIGPIPE, with or without `--pty`, and a
    process that isn't the command's never gets it from lull.
 9. Lines whose first 512 bytes differ in unquoted Chinese or Japanese words never share a template, and
-   lines that differ only in their numbers do.
+   lines that differ only in their numbers do, unless one of my rules matches them.
+10. Noise never keeps my command alive, however fast it comes, and the pause that a good run teaches
+    includes the time spent in noise.
+11. No rule makes a learned allowance shorter than a remembered pause, and I'm never stopped within the
+    time that I allowed for the last line.
 
 ## Other rules
 Lines and pauses
-- Any output on either stream ends a silence. Waiting for the user to type is silence.
+- Any output on either stream ends a silence, unless it's noise. Waiting for the user to type is silence.
 - The start of a run is a template of its own, and the pause between the last line and the exit counts.
 - A line counts before it has ended, and a carriage return ends one. A blank line leaves the line
   before it in force. Colors don't count, and nor does anything after a line's first 512 bytes.
@@ -34,6 +42,22 @@ Lines and pauses
   for both, the larger allowance applies, and the report shows both. Time that lull spends passing
   output on isn't part of the 50 ms, since it can't tell in which order lines came meanwhile.
 - A stop can come up to a quarter of a second after the allowance runs out.
+
+Rules
+- A rules file is read as UTF-8, without any byte-order mark. A byte that isn't UTF-8 stands for U+FFFD,
+  there and in a line. A bad file gives 125 under `--show` and `--forget` too.
+- A pattern sees a line's first 512 bytes, with no colors, no spaces at either end and a space for each
+  tab. So a pattern with a tab inside it matches nothing.
+- A step is learned apart from every template and other rule, and counts toward the 10,000 templates.
+- A noise line's ending, and blank lines straight after it on its stream, are noise. If only those came
+  during a silence, the report shows the latest noise that had text.
+- An unfinished line counts as what it matches so far. Once that's noise, the silence, the last line and
+  what's learned are as if it had never come. If it grows into a real line after all, it counts from then.
+- The exception: if noise came during a silence, and the allowance had run out before an unfinished line
+  began, that line doesn't put off the stop while it could still become noise.
+- Once noise has come in a silence, each round of writing counts toward a stop for at most 10 ms. The
+  rest is taken to be a wait for my reader.
+- Lines with over a quarter of a second of noise between them are never both the last line.
 
 Learning
 - A run teaches nothing if lull got SIGINT, SIGQUIT, SIGTERM or SIGHUP, or couldn't write all the
