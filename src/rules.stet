@@ -1,0 +1,78 @@
+// The user's rules for reading a command's lines, as --rules gives them.
+import glob
+import time
+
+const separators = ascii_set(" \t")
+
+pub type Kind = step | allow(Duration)
+
+pub type Rule {
+  pub readonly kind: Kind,
+  pub readonly pattern: Text,
+  // The pattern as `glob` takes it, which gives ? and \ meanings that they don't have in a rule.
+  wildcard: Text,
+}
+
+pub fn Rule.new(kind: Kind, pattern: Str) -> Rule {
+  Rule { kind, pattern, wildcard: pattern.replace(`\`, `\\`).replace("?", `\?`) }
+}
+
+// `shown` is a line as a report shows it.
+pub fn Rule.matches(self, shown: Str) -> Bool { glob.matches_wildcard(@wildcard, shown) }
+
+pub data Rules { list: List<Rule> = [] }
+
+pub fn Rules.first_match(self, shown: Str) -> read Rule? {
+  if shown.is_empty() { return none }
+  @list.first_where(rule => rule.matches(shown))
+}
+
+pub table Problem | message: Str {
+  unknown_word    | "a rule has to begin with step or allow"
+  bad_time        | "allow needs a length of time, such as 250ms, 30s or 1h30m"
+  no_time         | "the time has to be more than 0s"
+  no_pattern      | "the pattern is missing"
+}
+
+pub data BadLine { number: Int, problem: Problem }
+
+// Bytes that aren't UTF-8 are replaced as they are in a report, so a pattern that has them matches
+// a line that has them.
+pub fn parse(contents: [u8]) -> Rules {
+  var list = List<Rule>()
+  text = contents.utf8_lossy()
+  for index, padded in text.lines() {
+    line = padded.trim()
+    if line.is_empty() or line.starts_with("#") { continue }
+    list.push(parse_rule(line) catch problem { fail BadLine { number: index + 1, problem } })
+  }
+
+  Rules { list }
+}
+
+fn parse_rule(line: Str) -> Rule {
+  (word, rest) = first_word(line)
+  rule = match word {
+    "step" => Rule(:step, rest)
+    "allow" => {
+      (length, pattern) = first_word(rest)
+      Rule(:allow(parse_time(length)), pattern)
+    }
+    else => fail Problem.unknown_word
+  }
+
+  if rule.pattern.is_empty() { fail Problem.no_pattern }
+  rule
+}
+
+// Returns the first word, and what follows the spaces or tabs after it.
+fn first_word(text: Str) -> (Str, Str) {
+  end = text.bytes.find_in(separators) else text.size
+  (text[..end], text[text.bytes.skip(end, separators)..])
+}
+
+fn parse_time(word: Str) -> Duration {
+  length = time.parse_duration(word) else fail Problem.bad_time
+  if length <= 0s { fail Problem.no_time }
+  length
+}
