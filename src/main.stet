@@ -8,6 +8,7 @@ import ./history { History, Pause, Policy, RunCount }
 import ./messages { say }
 import ./relay
 import ./report
+import ./rules { Rules }
 import ./store { Location }
 import ./supervisor { Job, NotStarted, Outcome }
 import ./watch { Watch }
@@ -60,6 +61,7 @@ data Options {
   grace: Pause = 5s,  // the time between SIGTERM and SIGKILL
   learn: Bool,  // never stop this run, so that its pauses can be learned
   pty: Bool,  // give the command a terminal for its output, so that it doesn't buffer it
+  rules: cli.File?,  // read the command's lines by the rules in this file
   name: Text?,  // use the history of this name, whatever the command and folder
   state: cli.File?,  // keep the histories in this folder
   show: Bool,  // print what has been learned, and run nothing
@@ -72,6 +74,7 @@ Options is cli.Cli {
   default as "-d --default TIME",
   slack as "--slack TIME",
   grace as "--grace TIME",
+  rules as "--rules FILE",
   name as "-n --name NAME",
   state as "--state FOLDER",
   program as "COMMAND",
@@ -81,14 +84,30 @@ Options is cli.Cli {
 type Allowance = Duration where it > 0s, "has to be more than 0s"
 
 fn main() -> u8 {
+  // Nothing is run or erased unless the rules could be read.
+  claim before dispatch(_, given) { read_rules returned given }
+  claim if read_rules failed _ { result == 125 }
+
   options = cli.read<Options>("lull") catch e {
     return if cli.report(e) == 0 { 0 } else { own_failure_code }
   }
 
-  dispatch(options) catch e { complain(own_failure_code, "{e}") }
+  dispatch(options, read_rules(options.rules)) catch e { complain(own_failure_code, "{e}") }
 }
 
-fn dispatch(options: Options) -> u8 {
+data BadRules { file: Text, line: rules.BadLine }
+
+BadRules is Shown {
+  fn text(self) -> LogLine { "{@file}: line {@line.number}: {@line.problem.message}" }
+}
+
+fn read_rules(option: cli.File?) -> Rules {
+  file = option else return Rules {}
+  contents = io.read(file.path())
+  rules.parse(contents) catch line { fail BadRules { file: file.text(), line } }
+}
+
+fn dispatch(options: Options, given: Rules) -> u8 {
   // Whatever becomes of the history, the command is run, once, and keeps its exit code.
   claim if not options.show and not options.forget { succeeds and supervisor.run.calls.size == 1 }
   claim every supervisor.run(_, _) returned outcome {
@@ -127,12 +146,12 @@ fn dispatch(options: Options) -> u8 {
 
   policy = Policy { default: options.default, min_runs: options.min_runs, slack: options.slack }
   if options.show {
-    show(locate(options), policy)
+    show(locate(options, given), policy)
     return 0
   }
 
   if options.forget {
-    store.forget(locate(options))
+    store.forget(locate(options, given))
     return 0
   }
 
@@ -145,7 +164,7 @@ fn dispatch(options: Options) -> u8 {
   }
 
   // Trouble with the history is no reason to fail the user's command.
-  location: Location? = locate(options) catch e {
+  location: Location? = locate(options, given) catch e {
     say("can't find the history, so every line gets the default and nothing is learned: {e}")
     none
   }
@@ -183,8 +202,11 @@ fn recall(location: Location?) -> History {
 }
 
 // This fails if there's no home folder, or the working folder has been deleted.
-fn locate(options: Options) -> Location {
-  Location { folder: state_folder(options), name: store.file_name(subject(options), options.pty) }
+fn locate(options: Options, given: Rules) -> Location {
+  Location {
+    folder: state_folder(options),
+    name: store.file_name(subject(options), options.pty, given),
+  }
 }
 
 fn state_folder(options: Options) -> Path {

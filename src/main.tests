@@ -415,3 +415,51 @@ test "a lesson that was saved outlasts a power loss" {
     }
   })
 }
+
+test "bad rules give 125, and nothing is run or erased" {
+  action = each("", "--show", "--forget")
+  with_lull(() => {
+    train()
+    write_file("rules", "# deploy\nstep Deploying *\nallow soon Uploading *\nnoise\n")
+    expect run_command("--rules rules {action} build") == CommandResult {
+      exit_code: 125,
+      stderr: "lull: \"rules\": line 3: "
+        + "allow needs a length of time, such as 250ms, 30s or 1h30m\n",
+    }
+
+    expect run_command("--rules lost {action} build")
+      == CommandResult { exit_code: 125, stderr: "lull: \"lost\": no such file or folder\n" }
+    expect Exec.calls.size == 3 and has_learned()
+  })
+}
+
+test "each list of rules has its own history" {
+  (text, is_same) = each(
+    ("# retimed\nallow\t1s  a *\r\n\r\n  step b\r\n", true),
+    ("step a *\nallow 1h b", true),
+    ("step b\nallow 4s a *", false),
+    ("allow 4s a*\nstep b", false),
+    ("allow 4s a *\nstep b\nstep c", false),
+    ("allow 4s a *step b", false),
+    ("", false),
+  )
+
+  name = each("", "--name ci")
+  with_lull(() => {
+    write_file("first", "allow 4s a *\nstep b\n")
+    write_file("second", text)
+    train("{name} --rules first")
+    expect has_learned("{name} --rules second") == is_same
+    expect run_command("{name} --rules second --show build").stdout.contains("check *") == is_same
+    expect run_command("{name} --rules second --forget build") == CommandResult {}
+    expect has_learned("{name} --rules first") == not is_same
+  })
+}
+
+test "a file with no rules uses the history of runs without one" {
+  with_lull(() => {
+    write_file("rules", "# none yet\n\n")
+    train()
+    expect has_learned("--rules rules")
+  })
+}

@@ -27,7 +27,10 @@ pub fn Rules.first_match(self, shown: Str) -> read Rule? {
   @list.first_where(rule => rule.matches(shown))
 }
 
-pub table Problem | message: Str {
+// What decides how pauses are measured. Two lists share a history just when this is the same.
+pub fn Rules.identity(self) -> Text { @list.map(rule => "step {rule.pattern}").join("\n") }
+
+pub table Problem | message: LogLine {
   unknown_word    | "a rule has to begin with step or allow"
   bad_time        | "allow needs a length of time, such as 250ms, 30s or 1h30m"
   no_time         | "the time has to be more than 0s"

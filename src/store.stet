@@ -4,6 +4,7 @@ import codec
 import io
 import sha256
 import ./history { History, Lesson }
+import ./rules { Rules }
 
 // Whose history a run uses.
 pub type Subject = named(Text) | command(working_folder: Text, words: List<Text>)
@@ -24,7 +25,8 @@ Unreadable is Shown {
 
 // A file is named by a hash, since a command line can be long and can hold secrets. A command
 // pauses in other places when its output isn't buffered, so runs with a terminal are kept apart.
-pub fn file_name(subject: Subject, has_pty: Bool = false) -> Text {
+// So are runs under different rules.
+pub fn file_name(subject: Subject, has_pty: Bool = false, given: Rules = Rules {}) -> Text {
   // No argument or path can contain a NUL, so different subjects have different texts.
   key = match subject {
     :named(name) => concat(["name", [0], name])
@@ -32,9 +34,13 @@ pub fn file_name(subject: Subject, has_pty: Bool = false) -> Text {
       concat(["command", [0], working_folder, [0], words.join("\0")])
   }
 
-  hash = codec.hex(sha256.sha256(key)[..16])
-  if has_pty { "{hash}-pty" } else { hash }
+  var name = hash(key)
+  if not given.list.is_empty() { name.add("-{hash(given.identity())}") }
+  if has_pty { name.add("-pty") }
+  name
 }
+
+fn hash(key: [u8]) -> Text { codec.hex(sha256.sha256(key)[..16]) }
 
 pub fn load(location: Location) -> History {
   saved = io.read(location.path()) catch io.Error { reason: :missing, .. } { return History.new() }
@@ -79,3 +85,6 @@ fn decode(saved: [u8]) -> History { bytes.try_decode<History>(saved) else fail U
 expect file_name(:command("/a", ["b c"])) != file_name(:command("/a", ["b", "c"]))
 expect file_name(:command("/a", ["make"])) != file_name(:command("/b", ["make"]))
 expect file_name(:named("ci")) != file_name(:named("ci"), has_pty: true)
+
+// Histories from before there were rules keep their names.
+expect file_name(:named("ci"), has_pty: true) == "9868e34d1dc10b60ada22aeb9a569382-pty"
