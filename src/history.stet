@@ -1,5 +1,6 @@
 // What a command's successful runs have taught, and the allowances that follow from it.
 import bytes { Bytes }
+import ./rules { Rules }
 
 // How many runs each template remembers.
 pub const remembered_runs = 50
@@ -19,6 +20,7 @@ pub data Policy {
   min_runs: RunCount,
   // What a learned allowance has on top of twice the longest pause.
   slack: Pause,
+  rules: Rules = Rules {},
 }
 
 // What one run has to teach: the longest pause that followed each template. Keeping only the
@@ -89,21 +91,27 @@ pub fn History.pauses_after(self, template: Str) -> [Pause] {
 
 // How long the command may be silent after a line of this template.
 pub fn History.allowance(self, template: Str, policy: Policy) -> Duration {
-  // A template with too little history gets the user's default.
+  // A template with too little history gets its rule's time, or else the user's default.
   claim if not @templates.has(template) or @templates[template].pauses.size < policy.min_runs {
-    result == policy.default
+    result == (policy.rules.time_for(template) else policy.default)
   }
+
+  // No history takes away from the time that the user allowed.
+  claim if policy.rules.time_for(template) is some(time) { time <= result }
 
   // A learned allowance is never below a remembered pause, and is no more lenient than it says.
   claim if @templates.get(template) is some(record) and record.pauses.size >= policy.min_runs {
     (every pause in record.pauses { pause <= result and pause * 2 + policy.slack <= result })
-      and any pause in record.pauses { result == pause * 2 + policy.slack }
+      and (policy.rules.time_for(template) == result
+        or any pause in record.pauses { result == pause * 2 + policy.slack })
   }
 
   pauses = @pauses_after(template)
-  if pauses.size < policy.min_runs { return policy.default }
+  allowed = policy.rules.time_for(template)
+  if pauses.size < policy.min_runs { return allowed else policy.default }
   longest = pauses.max() else panic("min_runs is at least 1")
-  longest * 2 + policy.slack
+  learned = longest * 2 + policy.slack
+  if allowed is some(time) { max(time, learned) } else { learned }
 }
 
 // Adds what a successful run has taught.

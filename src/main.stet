@@ -136,6 +136,7 @@ fn dispatch(options: Options, given: Rules) -> u8 {
       and run_watch.policy.default == options.default
       and run_watch.policy.min_runs == options.min_runs
       and run_watch.policy.slack == options.slack
+      and run_watch.policy.rules == given
       and run_watch.silence == 0s
       and every store.load(_) returned known { identical(run_watch.history, known) }
       and (store.load returned _ or run_watch.history.templates.is_empty())
@@ -144,7 +145,13 @@ fn dispatch(options: Options, given: Rules) -> u8 {
   claim before show(_, _) { options.show and supervisor.run never called }
   claim before store.forget(_) { options.forget }
 
-  policy = Policy { default: options.default, min_runs: options.min_runs, slack: options.slack }
+  policy = Policy {
+    default: options.default,
+    min_runs: options.min_runs,
+    slack: options.slack,
+    rules: given,
+  }
+
   if options.show {
     show(locate(options, given), policy)
     return 0

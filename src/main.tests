@@ -463,3 +463,71 @@ test "a file with no rules uses the history of runs without one" {
     expect has_learned("--rules rules")
   })
 }
+
+fn deploy(branch: Str, pause: Duration, options: Str) -> CommandResult {
+  steps: List<ScriptStep> = [:stdout("Deploying branch {branch}\n"), :sleep(pause)]
+  run_build(steps, "-n deploy --min-runs 1 --slack 1s {options}")
+}
+
+test "a step is learned whatever its words, and an allow rule keeps its time" {
+  with_lull(() => {
+    write_file("first", "# deploy\nallow 4s Deploying branch main\nstep Deploying branch *\n")
+    write_file("retimed", "allow\t1s  Deploying branch main \r\n\r\n  step Deploying branch *\r\n")
+    expect deploy("alice", 0s, "--rules first")
+      == CommandResult { stdout: "Deploying branch alice\n" }
+
+    hung = deploy("bob", 4s, "--rules first")
+    expect hung.exit_code == 124 and hung.stderr.contains("allowance:    1s (learned)")
+    expect deploy("main", 2s, "--rules first -d 1s").exit_code == 0
+    expect deploy("main", 3s, "--rules retimed -d 1s").exit_code == 0
+  })
+}
+
+test "an allow rule's time takes the default's place, even if it's shorter" {
+  with_lull(() => {
+    write_file("rules", "allow 1s running tests/unit.py\n")
+    steps: List<ScriptStep> = [
+      :stdout("running tests/unit.py again\n"),
+      :sleep(2s),
+      :stdout("running tests/unit.py\n"),
+      :sleep(4s),
+    ]
+
+    expect run_build(steps, "--rules rules") == CommandResult {
+      exit_code: 124,
+      stdout: "running tests/unit.py again\nrunning tests/unit.py\n",
+      stderr: """
+        lull: stopped the command after 1s of silence
+          last line:    running tests/unit.py
+          usual pauses: none remembered
+          allowance:    1s (rule)
+
+        """,
+    }
+  })
+}
+
+test "--show lists each step apart from the templates, and marks a rule's time" {
+  with_lull(() => {
+    write_file("rules", "step job 1\nallow 1h job 1\nallow 20m Up*\nallow 1s link\nstep unseen")
+    steps: List<ScriptStep> = [
+      :stdout("job 1\njob 2\n"),
+      :sleep(1s),
+      :stderr("  \u{1b}[1mUploading\u{1b}[0m\r\n"),
+      :sleep(2s),
+      :stdout("link\n"),
+      :sleep(3s),
+    ]
+
+    expect run_build(steps, "--rules rules --learn").exit_code == 0
+    expect run_command("--rules rules --min-runs 1 --show build").stdout == """
+      ALLOWANCE      USUAL PAUSES        AFTER
+      5s             2ms, in 1 good run  (the start)
+      5s             0ms, in 1 good run  rule: job 1
+      7s             1s, in 1 good run   job *
+      20m00s (rule)  2s, in 1 good run   rule: Up*
+      11s            3s, in 1 good run   rule: link
+
+      """
+  })
+}

@@ -1,6 +1,7 @@
 // Words what lull knows about pauses.
 import unicode
 import ./history { History, Pause, Policy }
+import ./rules
 import ./templates
 import ./watch { Line, Watch }
 
@@ -13,22 +14,21 @@ pub fn stall(run: Watch) -> Text {
 
 fn about_line(run: Watch, line: Line) -> List<Text> {
   pauses = run.history.pauses_after(line.template)
-  source = if pauses.size >= run.policy.min_runs {
+  allowance = run.history.allowance(line.template, run.policy)
+  source = if run.policy.rules.time_for(line.template) == allowance {
+    "rule"
+  } else if pauses.size >= run.policy.min_runs {
     "learned"
   } else {
     "the default, until it's been in {run.policy.min_runs.with_noun("good run", "good runs")}"
   }
 
-  shown = if line.stream is none {
-    "(no output yet)"
-  } else {
-    templates.visible(line.text).utf8_lossy()
-  }
+  shown = if line.stream is none { "(no output yet)" } else { templates.shown(line.text) }
 
   [
     "  last line:    {shown}",
     "  usual pauses: {usual(pauses)}",
-    "  allowance:    {length(run.history.allowance(line.template, run.policy))} ({source})",
+    "  allowance:    {length(allowance)} ({source})",
   ]
 }
 
@@ -38,15 +38,24 @@ pub fn overview(known: History, policy: Policy) -> Text {
 
   var rows: List<List<Text>> = [["ALLOWANCE", "USUAL PAUSES", "AFTER"]]
   for template, record in known.templates {
-    allowance = length(known.allowance(template, policy))
-    rows.push([
-      if record.pauses.size >= policy.min_runs { allowance } else { "{allowance} (default)" },
-      usual(record.pauses),
-      if template == watch.start_template { "(the start)" } else { template },
-    ])
+    allowance = known.allowance(template, policy)
+    mark = if policy.rules.time_for(template) == allowance {
+      " (rule)"
+    } else if record.pauses.size >= policy.min_runs {
+      ""
+    } else {
+      " (default)"
+    }
+
+    rows.push(["{length(allowance)}{mark}", usual(record.pauses), label(template)])
   }
 
   unicode.format_table(rows, [])
+}
+
+fn label(template: Str) -> Text {
+  if template == watch.start_template { return "(the start)" }
+  if rules.pattern_of(template) is some(pattern) { "rule: {pattern}" } else { template }
 }
 
 fn usual(pauses: [Pause]) -> Text {

@@ -1,8 +1,13 @@
 // The user's rules for reading a command's lines, as --rules gives them.
 import glob
 import time
+import ./templates
 
 const separators = ascii_set(" \t")
+
+// A step is learned as a template that has this before its pattern. No line's own template has a
+// control character, so the two can't be confused.
+const step_mark = "\n"
 
 pub type Kind = step | allow(Duration)
 
@@ -13,18 +18,41 @@ pub type Rule {
   wildcard: Text,
 }
 
-pub fn Rule.new(kind: Kind, pattern: Str) -> Rule {
+fn Rule.new(kind: Kind, pattern: Str) -> Rule {
   Rule { kind, pattern, wildcard: pattern.replace(`\`, `\\`).replace("?", `\?`) }
 }
 
 // `shown` is a line as a report shows it.
-pub fn Rule.matches(self, shown: Str) -> Bool { glob.matches_wildcard(@wildcard, shown) }
+fn Rule.matches(self, shown: Str) -> Bool { glob.matches_wildcard(@wildcard, shown) }
+
+// The template that its lines are learned as.
+fn Rule.template(self) -> Text { "{step_mark}{@pattern}" }
+
+// Returns none if the template is a line's own, and not a step's.
+pub fn pattern_of(template: Str) -> Str? { template.strip_prefix(step_mark) }
 
 pub data Rules { list: List<Rule> = [] }
 
-pub fn Rules.first_match(self, shown: Str) -> read Rule? {
+// Returns the line's step or else its own template, which is empty if the line is blank.
+pub fn Rules.template_of(self, line: [u8]) -> Text {
+  if not @list.is_empty() and @first_match(templates.shown(line)) is some(rule) {
+    return rule.template()
+  }
+
+  templates.template_of(line)
+}
+
+fn Rules.first_match(self, shown: Str) -> read Rule? {
   if shown.is_empty() { return none }
   @list.first_where(rule => rule.matches(shown))
+}
+
+// The time that an allow rule gives the template. Of two rules with one pattern, only the first
+// ever matches.
+pub fn Rules.time_for(self, template: Str) -> Duration? {
+  pattern = try pattern_of(template)
+  rule = try @list.first_where(each => each.pattern == pattern)
+  if rule.kind is :allow(length) { length } else { none }
 }
 
 // What decides how pauses are measured. Two lists share a history just when this is the same.

@@ -82,3 +82,12 @@ test "a file needn't be UTF-8" {
   rules = parse(concat(["# caf", [0xe9], "\nstep caf", [0xe9], " *"]))
   expect rules.first_match("caf\u{fffd} 1") is not none
 }
+
+test "a step isn't the template that's spelled the same" {
+  rules = parse("step a.")
+  expect rules.template_of("a...") == "a." and rules.template_of("a.") != "a."
+}
+
+test "no line's own template passes for a step" (line: List<u8>) {
+  expect pattern_of(templates.template_of(line)) is none
+}

@@ -42,9 +42,12 @@ pub fn template_of(line: [u8]) -> Text {
   template.utf8_lossy()
 }
 
+// Returns the line as a report shows it, which is also what a rule has to match.
+pub fn shown(line: [u8]) -> Text { visible(line).utf8_lossy() }
+
 // Returns what a terminal would show of the line: no escape sequences, a space for each other
 // control character, and no spaces at either end.
-pub fn visible(line: [u8]) -> List<u8> {
+fn visible(line: [u8]) -> List<u8> {
   var text = List<u8>(), at = 0
   text.reserve(line.size)
   while at < line.size {

@@ -1,7 +1,6 @@
 // Follows one run: which line came last, how long it has been silent since, and whether that's too
 // long. It's told of output and of passing time, and uses no ports.
 import ./history { History, Lesson, Pause, Policy }
-import ./templates
 
 // Only the start of a long line is looked at. All of it is still passed on.
 const max_line_bytes = 512
@@ -127,7 +126,7 @@ fn Watch.follow_line(edit self, stream: Stream) {
   claim @lesson.covers_all_of(old @lesson)
 
   text = @unfinished[Int(stream)]
-  template = templates.template_of(text)
+  template = @policy.rules.template_of(text)
   if template.is_empty() { return }
 
   // If more lines follow at once, this is all the pause that the line gets.
@@ -161,8 +160,12 @@ pub fn Watch.is_overdue(self) -> Bool {
     }
   }
 
-  // Nor is one that's within both the default and the slack, whatever came before it.
-  claim if result { @silence > min(@policy.default, @policy.slack) }
+  // Nor is one that's within its rule's time, or with no such rule, both the default and the slack.
+  claim every line in @last_lines {
+    if result {
+      @silence > (@policy.rules.time_for(line.template) else min(@policy.default, @policy.slack))
+    }
+  }
 
   @silence > @allowance()
 }
