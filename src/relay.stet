@@ -6,7 +6,7 @@ import tasks
 import ./family { Family }
 import ./messages { say }
 import ./pty { Pty }
-import ./watch { Stream }
+import ./timeline { Stream }
 
 // The most that's read at once, which is what a pipe holds by default.
 const chunk_bytes = 1 << 16

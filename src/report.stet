@@ -3,12 +3,13 @@ import unicode
 import ./history { History, Pause, Policy }
 import ./rules
 import ./templates
-import ./watch { Line, Watch }
+import ./timeline { Line }
+import ./watch { Watch }
 
 // Says why the command was stopped, and shows its last line beside that line's usual pauses.
 pub fn stall(run: Watch) -> Text {
-  var lines: List<Text> = ["stopped the command after {length(run.silence)} of silence"]
-  for line in run.last_lines { lines.append(about_line(run, line)) }
+  var lines: List<Text> = ["stopped the command after {length(run.timeline.silence)} of silence"]
+  for line in run.timeline.last_lines { lines.append(about_line(run, line)) }
   lines.join("\n")
 }
 
@@ -54,7 +55,7 @@ pub fn overview(known: History, policy: Policy) -> Text {
 }
 
 fn label(template: Str) -> Text {
-  if template == watch.start_template { return "(the start)" }
+  if template == timeline.start_template { return "(the start)" }
   if rules.pattern_of(template) is some(pattern) { "rule: {pattern}" } else { template }
 }
 

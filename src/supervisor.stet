@@ -181,9 +181,10 @@ fn Run.follow(edit self, job: Job, edit silences: Watch) -> Ending? {
   // found output.
   claim before Run.stop(run, _) {
     last Watch.is_overdue(judged) returned _
-      and judged.silence <= old silences.silence + (run.timer.last_look - old @timer.last_look)
+      and judged.timeline.silence
+        <= old silences.timeline.silence + (run.timer.last_look - old @timer.last_look)
       and every Run.look(then, _) returned size {
-        size == 0 or judged.silence <= run.timer.last_look - then.timer.last_look
+        size == 0 or judged.timeline.silence <= run.timer.last_look - then.timer.last_look
       }
   }
 
@@ -194,9 +195,10 @@ fn Run.follow(edit self, job: Job, edit silences: Watch) -> Ending? {
   while not Exec.has_ended(@child) {
     invariant @output.is_faithful(old @output)
     invariant has_every_holdup(@timer)
-    invariant silences.silence <= old silences.silence + (@timer.last_look - old @timer.last_look)
+    invariant silences.timeline.silence
+      <= old silences.timeline.silence + (@timer.last_look - old @timer.last_look)
     invariant every Run.look(then, _) returned size {
-      size == 0 or silences.silence <= @timer.last_look - then.timer.last_look
+      size == 0 or silences.timeline.silence <= @timer.last_look - then.timer.last_look
     }
 
     if job.may_stop and silences.is_overdue() { return @stop(job.grace) }
@@ -215,7 +217,8 @@ fn Run.look(edit self, edit silences: Watch) -> Int {
   // Output ends the silence. With none, the whole lap is added to it.
   claim last Stopwatch.lap returned lap
     and lap <= @timer.last_look - old @timer.last_look
-    and silences.silence == if result == 0 { old silences.silence + lap } else { 0s }
+    and silences.timeline.silence
+      == if result == 0 { old silences.timeline.silence + lap } else { 0s }
   claim any Clock.monotonic returned now { now == @timer.last_look }
   claim silences.keeps_pauses_of(old silences) and has_every_pause(silences)
   claim has_every_holdup(@timer) and if old @timer.was_held_up { @timer.was_held_up }

@@ -90,7 +90,7 @@ test "the line that was written last is a last line, however slow the reader is"
   }
 
   steps.push(:sleep(30s))
-  last_lines = supervise(Script { steps }, reader.length).1.last_lines
+  last_lines = supervise(Script { steps }, reader.length).1.timeline.last_lines
   expect last_lines.any(line => line.text == "line {writes.size - 1}".bytes)
 
   // If the reader keeps up, there's no doubt about a line that comes well after the others.

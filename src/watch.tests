@@ -7,6 +7,8 @@ fn Watch.sit_through(edit self, time: Pause) {
   @pass_time(time)
 }
 
+fn Watch.allowance(self) -> Duration { @timeline.allowance(@history, @policy) }
+
 fn play(events: [Event], known: History = History.new()) -> Watch {
   var watch = Watch.new(known, policy)
   for event in events {
@@ -76,7 +78,7 @@ test "lines that come together on both streams may be read in either order" {
 
 test "only the start of an endless line is kept" {
   watch = play([:out("x".repeat(400)), :out("x".repeat(100_000)), :out("y")])
-  expect watch.last_lines.map(line => line.text.size) == [512]
+  expect watch.timeline.last_lines.map(line => line.text.size) == [512]
 }
 
 test "the last line doesn't depend on where the output was split" (a: List<u8>, b: List<u8>) {
@@ -84,7 +86,7 @@ test "the last line doesn't depend on where the output was split" (a: List<u8>, 
   whole.hear(:output, concat([a, "\nlink ", b]))
   split.hear(:output, concat([a, "\nli"]))
   split.hear(:output, concat(["nk ", b]))
-  expect whole.last_lines == split.last_lines
+  expect whole.timeline.last_lines == split.timeline.last_lines
 }
 
 test "a run that repeats a remembered one is never overdue" (steps: List<(Bool, Text, u32)>) {
@@ -143,14 +145,14 @@ test "the last lines and the silence match a plain model" (writes: List<Write>) 
   var watch = play([])
   for done, write in writes.first_items(40) {
     watch.sit_through(write.gap.length)
-    expect watch.silence == write.gap.length
+    expect watch.timeline.silence == write.gap.length
     watch.hear(write.stream, write.pieces[..write.count].map(piece => piece.text).join(""))
-    expect watch.last_lines.map(line => copy line.text)
+    expect watch.timeline.last_lines.map(line => copy line.text)
       == model_last_lines(writes[..done + 1]).map(text => copy text.bytes)
   }
 }
 
 test "two streams' lines tie up to 50 ms, and no further" {
-  expect play([:out("a\n"), :wait(50ms), :err("b\n")]).last_lines.size == 2
-  expect play([:out("a\n"), :wait(50ms + 1us), :err("b\n")]).last_lines.size == 1
+  expect play([:out("a\n"), :wait(50ms), :err("b\n")]).timeline.last_lines.size == 2
+  expect play([:out("a\n"), :wait(50ms + 1us), :err("b\n")]).timeline.last_lines.size == 1
 }
