@@ -438,6 +438,7 @@ test "each list of rules has its own history" {
     ("# retimed\nallow\t1s  a *\r\n\r\n  step b\r\n", true),
     ("step a *\nallow 1h b", true),
     ("step b\nallow 4s a *", false),
+    ("allow 4s a *\nnoise b", false),
     ("allow 4s a*\nstep b", false),
     ("allow 4s a *\nstep b\nstep c", false),
     ("allow 4s a *step b", false),
@@ -529,5 +530,36 @@ test "--show lists each step apart from the templates, and marks a rule's time" 
       11s            3s, in 1 good run   rule: link
 
       """
+  })
+}
+
+test "noise passes through without ending a silence, and the report shows the latest" {
+  with_lull(() => {
+    write_file("rules", "noise waiting for db*")
+    var steps: List<ScriptStep> = [:stdout("Connecting\n")]
+    for attempt in 1..=9 {
+      steps.append([:sleep(4s), :stdout("waiting for db ({attempt})\n")])
+    }
+
+    expect run_build(steps, "--rules rules -d 10s") == CommandResult {
+      exit_code: 124,
+      stdout: "Connecting\nwaiting for db (1)\nwaiting for db (2)\n",
+      stderr: """
+        lull: stopped the command after 10s of silence
+          last line:    Connecting
+          usual pauses: none remembered
+          allowance:    10s (the default, until it's been in 3 good runs)
+          last noise:   waiting for db (2)
+
+        """,
+    }
+
+    expect run_build(steps, "--rules rules -d 10s --learn").exit_code == 0
+    expect run_command("--rules rules --show build").stdout.lines()[2..]
+      == ["15m00s (default)  36s, in 1 good run  Connecting"]
+
+    // Noise from an earlier silence isn't reported.
+    later = run_build(steps + [:stdout("Connected\n"), :sleep(1h)], "--rules rules -d 1m")
+    expect later.exit_code == 124 and not later.stderr.contains("noise")
   })
 }

@@ -10,6 +10,7 @@ import ./watch { Watch }
 pub fn stall(run: Watch) -> Text {
   var lines: List<Text> = ["stopped the command after {length(run.timeline.silence)} of silence"]
   for line in run.timeline.last_lines { lines.append(about_line(run, line)) }
+  if run.timeline.is_noisy { lines.push("  last noise:   {run.last_noise}") }
   lines.join("\n")
 }
 

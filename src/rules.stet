@@ -9,7 +9,7 @@ const separators = ascii_set(" \t")
 // control character, so the two can't be confused.
 const step_mark = "\n"
 
-pub type Kind = step | allow(Duration)
+pub type Kind = step | allow(Duration) | noise
 
 pub type Rule {
   pub readonly kind: Kind,
@@ -33,13 +33,25 @@ pub fn pattern_of(template: Str) -> Str? { template.strip_prefix(step_mark) }
 
 pub data Rules { list: List<Rule> = [] }
 
-// Returns the line's step or else its own template, which is empty if the line is blank.
-pub fn Rules.template_of(self, line: [u8]) -> Text {
-  if not @list.is_empty() and @first_match(templates.shown(line)) is some(rule) {
-    return rule.template()
+pub spec fn Rules.has_noise(self) -> Bool {
+  any rule in @list { rule.kind is :noise }
+}
+
+// A real line has its step's template or else its own, which is empty if the line is blank.
+pub type Reading = real(template: Text) | noise(shown: Text)
+
+pub fn Rules.read(self, line: [u8]) -> Reading {
+  // With no rules, every line keeps its template.
+  claim if @list.is_empty() { result == :real(templates.template_of(line)) }
+
+  if not @list.is_empty() {
+    shown = templates.shown(line)
+    if @first_match(shown) is some(rule) {
+      return if rule.kind is :noise { :noise(shown) } else { :real(rule.template()) }
+    }
   }
 
-  templates.template_of(line)
+  :real(templates.template_of(line))
 }
 
 fn Rules.first_match(self, shown: Str) -> read Rule? {
@@ -56,10 +68,14 @@ pub fn Rules.time_for(self, template: Str) -> Duration? {
 }
 
 // What decides how pauses are measured. Two lists share a history just when this is the same.
-pub fn Rules.identity(self) -> Text { @list.map(rule => "step {rule.pattern}").join("\n") }
+pub fn Rules.identity(self) -> Text {
+  @list
+    .map(rule => "{if rule.kind is :noise { "noise" } else { "step" }} {rule.pattern}")
+    .join("\n")
+}
 
 pub table Problem | message: LogLine {
-  unknown_word    | "a rule has to begin with step or allow"
+  unknown_word    | "a rule has to begin with step, allow or noise"
   bad_time        | "allow needs a length of time, such as 250ms, 30s or 1h30m"
   no_time         | "the time has to be more than 0s"
   no_pattern      | "the pattern is missing"
@@ -89,6 +105,7 @@ fn parse_rule(line: Str) -> Rule {
       (length, pattern) = first_word(rest)
       Rule(:allow(parse_time(length)), pattern)
     }
+    "noise" => Rule(:noise, rest)
     else => fail Problem.unknown_word
   }
 

@@ -10,6 +10,7 @@ test "the first bad line is named" {
     ("steps a", Problem.unknown_word),
     ("step*", Problem.unknown_word),
     ("step \t", Problem.no_pattern),
+    ("noise", Problem.no_pattern),
     ("allow 5s", Problem.no_pattern),
     ("allow", Problem.bad_time),
     ("allow soon a", Problem.bad_time),
@@ -85,7 +86,7 @@ test "a file needn't be UTF-8" {
 
 test "a step isn't the template that's spelled the same" {
   rules = parse("step a.")
-  expect rules.template_of("a...") == "a." and rules.template_of("a.") != "a."
+  expect rules.read("a...") == :real("a.") and rules.read("a.") != :real("a.")
 }
 
 test "no line's own template passes for a step" (line: List<u8>) {

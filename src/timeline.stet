@@ -18,6 +18,8 @@ pub type Timeline {
   // both, so the order in which they happened to be read can't get the command stopped.
   pub readonly last_lines: List<Line>,
   pub readonly silence: Pause = 0s,
+  // Whether any noise has come during this silence.
+  pub readonly is_noisy: Bool = false,
   // How long lull has had nothing to read, in all. Only this sets two streams' lines apart. While
   // lull is busy or kept waiting, output piles up on both, and the order of reading says nothing.
   idle_time: Duration = 0s,
@@ -86,12 +88,15 @@ pub fn Timeline.note_idle(edit self, time: Duration) {
   @idle_time += time
 }
 
+pub fn Timeline.note_noise(edit self) { @is_noisy = true }
+
 // Ends the silence, and makes this line the last one. A blank line says nothing about what the
 // command is doing, so the line before it stays in force.
 pub fn Timeline.hear(edit self, stream: Stream, text: [u8], take template: Text) {
   claim @has_ended_silence_of(old self)
 
   if @silence > 0s { @end_silence() }
+  @is_noisy = false
   if template.is_empty() { return }
 
   // If more lines follow at once, this is all the pause that the line gets.

@@ -15,6 +15,10 @@ pub type Watch {
   pub readonly timeline: Timeline = Timeline.new(),
   // The start of each stream's line that hasn't ended yet.
   unfinished: [List<u8>; 2] = [[], []],
+  // Whether each stream's latest line is noise, leaving aside blank ones.
+  is_after_noise: [Bool; 2] = [false, false],
+  // The latest noise on either stream that wasn't blank.
+  pub readonly last_noise: Text = "",
 }
   // A whole run is judged by the history and the choices that it began with.
   claim every method { identical(@history, old @history) and @policy == old @policy }
@@ -57,18 +61,37 @@ pub fn Watch.note_idle(edit self, time: Duration) {
 
 // A line counts from its first bytes, as "Linking..." has to.
 pub fn Watch.hear(edit self, stream: Stream, chunk: [u8]) {
-  // Any output ends a silence.
-  claim chunk.is_empty() or @timeline.has_ended_silence_of(old @timeline)
+  // With no noise rules, any output ends a silence.
+  claim if not chunk.is_empty() and not @policy.rules.has_noise() {
+    @timeline.has_ended_silence_of(old @timeline)
+  }
 
   var rest = chunk
   while not rest.is_empty() {
     end = rest.find_in(line_ends) else rest.size
     edit line = @unfinished[Int(stream)]
     line.extend(rest[..end].first_items(max_line_bytes - line.size))
-    @timeline.hear(stream, line, @policy.rules.template_of(line))
+    @follow_line(stream)
     if end == rest.size { return }
-    line.clear()
+    @unfinished[Int(stream)].clear()
     rest = rest[end + 1..]
+  }
+}
+
+// Counts the stream's current line as what it matches so far.
+fn Watch.follow_line(edit self, stream: Stream) {
+  side = Int(stream)
+  match @policy.rules.read(@unfinished[side]) {
+    :noise(shown) => {
+      @last_noise = shown
+      @is_after_noise[side] = true
+      @timeline.note_noise()
+    }
+    :real(template) if template.is_empty() and @is_after_noise[side] => @timeline.note_noise()
+    :real(template) => {
+      @is_after_noise[side] = false
+      @timeline.hear(stream, @unfinished[side], template)
+    }
   }
 }
 

@@ -1,3 +1,5 @@
+import ./rules
+
 const policy = Policy { default: 10m, min_runs: 1, slack: 5s }
 
 type Event = out(Text) | err(Text) | wait(Pause)
@@ -9,8 +11,8 @@ fn Watch.sit_through(edit self, time: Pause) {
 
 fn Watch.allowance(self) -> Duration { @timeline.allowance(@history, @policy) }
 
-fn play(events: [Event], known: History = History.new()) -> Watch {
-  var watch = Watch.new(known, policy)
+fn play(events: [Event], known: History = History.new(), given: Str = "") -> Watch {
+  var watch = Watch.new(known, Policy { ..policy, rules: rules.parse(given) })
   for event in events {
     match event {
       :out(text) => watch.hear(:output, text)
@@ -22,8 +24,8 @@ fn play(events: [Event], known: History = History.new()) -> Watch {
   watch
 }
 
-fn pauses_of(events: [Event]) -> List<(Text, Pause)> {
-  play(events).finish().longest.map((template, pause) => (copy template, pause))
+fn pauses_of(events: [Event], given: Str = "") -> List<(Text, Pause)> {
+  play(events, given: given).finish().longest.map((template, pause) => (copy template, pause))
 }
 
 fn taught_by(events: [Event]) -> History {
@@ -155,4 +157,32 @@ test "the last lines and the silence match a plain model" (writes: List<Write>) 
 test "two streams' lines tie up to 50 ms, and no further" {
   expect play([:out("a\n"), :wait(50ms), :err("b\n")]).timeline.last_lines.size == 2
   expect play([:out("a\n"), :wait(50ms + 1us), :err("b\n")]).timeline.last_lines.size == 1
+}
+
+const noisy = "noise waiting*"
+
+test "a pause runs on through noise, its line ending and the blank lines after it" {
+  events: List<Event> = [
+    :out("a\n"),
+    :wait(1s),
+    :err("waiting"),
+    :wait(1s),
+    :err("\r"),
+    :wait(1s),
+    :err("\n \n"),
+    :wait(1s),
+  ]
+
+  expect pauses_of(events, noisy) == [("", 0s), ("a", 4s)]
+}
+
+test "a blank line isn't noise on the other stream, or after a real line" {
+  expect play([:err("waiting\n"), :wait(1s), :out("\n")], given: noisy).timeline.silence == 0s
+  expect play([:err("waiting\na\n"), :wait(1s), :err("\n")], given: noisy).timeline.silence == 0s
+  expect play([:wait(1s), :out("\n")], given: "noise *").timeline.silence == 0s
+}
+
+test "all of an endless line of noise is noise" {
+  events: List<Event> = [:out("waiting{".".repeat(600)}"), :wait(1s), :out("."), :wait(1s)]
+  expect pauses_of(events, noisy) == [("", 2s)]
 }
