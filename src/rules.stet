@@ -25,6 +25,12 @@ fn Rule.new(kind: Kind, pattern: Str) -> Rule {
 // `shown` is a line as a report shows it.
 fn Rule.matches(self, shown: Str) -> Bool { glob.matches_wildcard(@wildcard, shown) }
 
+// Whether it matches any line that begins with this.
+fn Rule.may_match(self, start: Str) -> Bool {
+  (head, after_star) = @pattern.cut('*')
+  head.starts_with(start) or (after_star is not none and start.starts_with(head))
+}
+
 // The template that its lines are learned as.
 fn Rule.template(self) -> Text { "{step_mark}{@pattern}" }
 
@@ -57,6 +63,23 @@ pub fn Rules.read(self, line: [u8]) -> Reading {
 fn Rules.first_match(self, shown: Str) -> read Rule? {
   if shown.is_empty() { return none }
   @list.first_where(rule => rule.matches(shown))
+}
+
+// Whether more bytes could make this unfinished line noise. If this is false, none can.
+pub fn Rules.may_become_noise(self, line: [u8]) -> Bool {
+  claim if result { @has_noise() }
+
+  if @list.is_empty() { return false }
+
+  // The last character may have been cut in two.
+  shown = templates.shown(line)
+  start = shown.trim_suffix("\u{fffd}")
+  for rule in @list {
+    if rule.kind is :noise and rule.may_match(start) { return true }
+    if rule.pattern.ends_with("*") and rule.matches(start) { return false }
+  }
+
+  false
 }
 
 // The time that an allow rule gives the template. Of two rules with one pattern, only the first

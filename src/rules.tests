@@ -92,3 +92,19 @@ test "a step isn't the template that's spelled the same" {
 test "no line's own template passes for a step" (line: List<u8>) {
   expect pattern_of(templates.template_of(line)) is none
 }
+
+test "a line may become noise until it has strayed from the pattern, or a step is sure to win" {
+  rules = parse("allow 1m Up *\nstep wa\nnoise wait\nnoise Up*again")
+  for line in ["", " ", "wa", "Up", "Upset"] { expect rules.may_become_noise(line) }
+  for line in ["link", "waits", "Up a"] { expect not rules.may_become_noise(line) }
+}
+
+test "each start of a noise line may become noise, wherever it's cut" (
+  before: List<u8>,
+  text: Text,
+  after: List<u8>,
+) {
+  line = concat([before, "\u{1b}等 \u{1b}[1m🔗", text, after])
+  rules = Rules { list: [Rule(:noise, templates.shown(line))] }
+  for size in 0..line.size { expect rules.may_become_noise(line[..size]) }
+}

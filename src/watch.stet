@@ -1,5 +1,9 @@
 // Follows one run: splits its output into lines, and says whether it has been silent for too long.
 // It's told of output and of passing time, and uses no ports.
+//
+// An unfinished line counts at once, but it's *in doubt* while it may yet prove to be noise. By
+// then the other stream may have moved on, so it can't simply be undone. Instead the watch also
+// follows the run as it would be without that line, and switches to that timeline if it has to.
 import ./history { History, Lesson, Pause, Policy }
 import ./timeline { Stream, Timeline }
 
@@ -9,10 +13,15 @@ const max_line_bytes = 512
 // A carriage return ends a line too, since a progress bar redraws itself with one.
 const line_ends = ascii_set("\r\n")
 
+// The index of the timeline that's without both streams' lines. A stream's own is its number.
+const both = 2
+
 pub type Watch {
   pub readonly history: History,
   pub readonly policy: Policy,
   pub readonly timeline: Timeline = Timeline.new(),
+  // The timelines without each stream's line in doubt, and without both, if there are such lines.
+  without: [Timeline?; 3] = [none, none, none],
   // The start of each stream's line that hasn't ended yet.
   unfinished: [List<u8>; 2] = [[], []],
   // Whether each stream's latest line is noise, leaving aside blank ones.
@@ -26,9 +35,11 @@ pub type Watch {
   // No pause is ever dropped.
   claim every pub method { @keeps_pauses_of(old self) }
 
-// Whether a pause this long has followed the template.
+// Whether a pause this long has followed the template, whatever becomes of the lines in doubt.
 pub spec fn Watch.has_seen(self, template: Str, pause: Duration) -> Bool {
-  @timeline.has_seen(template, pause)
+  @timeline.has_seen(template, pause) and every slot in @without {
+    if slot is some(other) { other.has_seen(template, pause) }
+  }
 }
 
 pub spec fn Watch.keeps_pauses_of(self, earlier: Watch) -> Bool {
@@ -48,7 +59,7 @@ pub fn Watch.pass_time(edit self, time: Pause) {
   claim @timeline.silence == old @timeline.silence + time
   claim @timeline.last_lines == old @timeline.last_lines
 
-  @timeline.pass_time(time)
+  @in_each_timeline((edit each) => each.pass_time(time))
 }
 
 // Notes that neither stream had anything to read for this long. `pass_time` is told of it as well.
@@ -56,7 +67,14 @@ pub fn Watch.note_idle(edit self, time: Duration) {
   claim @timeline.silence == old @timeline.silence
   claim @timeline.last_lines == old @timeline.last_lines
 
-  @timeline.note_idle(time)
+  @in_each_timeline((edit each) => each.note_idle(time))
+}
+
+fn Watch.in_each_timeline(edit self, change: fn(edit Timeline)) {
+  change(edit @timeline)
+  for edit slot in @without {
+    if edit slot is some(other) { change(edit other) }
+  }
 }
 
 // A line counts from its first bytes, as "Linking..." has to.
@@ -71,7 +89,7 @@ pub fn Watch.hear(edit self, stream: Stream, chunk: [u8]) {
     end = rest.find_in(line_ends) else rest.size
     edit line = @unfinished[Int(stream)]
     line.extend(rest[..end].first_items(max_line_bytes - line.size))
-    @follow_line(stream)
+    @follow_line(stream, end < rest.size)
     if end == rest.size { return }
     @unfinished[Int(stream)].clear()
     rest = rest[end + 1..]
@@ -79,20 +97,45 @@ pub fn Watch.hear(edit self, stream: Stream, chunk: [u8]) {
 }
 
 // Counts the stream's current line as what it matches so far.
-fn Watch.follow_line(edit self, stream: Stream) {
+fn Watch.follow_line(edit self, stream: Stream, has_ended: Bool) {
   side = Int(stream)
   match @policy.rules.read(@unfinished[side]) {
     :noise(shown) => {
       @last_noise = shown
-      @is_after_noise[side] = true
-      @timeline.note_noise()
+      @hear_noise(stream)
     }
-    :real(template) if template.is_empty() and @is_after_noise[side] => @timeline.note_noise()
+    :real(template) if template.is_empty() and @is_after_noise[side] => @hear_noise(stream)
     :real(template) => {
-      @is_after_noise[side] = false
-      @timeline.hear(stream, @unfinished[side], template)
+      is_in_doubt = not has_ended and @policy.rules.may_become_noise(@unfinished[side])
+      @hear_real(stream, template, is_in_doubt)
     }
   }
+}
+
+fn Watch.hear_noise(edit self, stream: Stream) {
+  side = Int(stream)
+  if @without[side].take() is some(undisturbed) {
+    @timeline = undisturbed
+    @without[1 - side] = @without[both].take()
+  }
+
+  @is_after_noise[side] = true
+  @in_each_timeline((edit each) => each.note_noise())
+}
+
+fn Watch.hear_real(edit self, stream: Stream, take template: Text, is_in_doubt: Bool) {
+  side = Int(stream)
+  if not is_in_doubt {
+    @without[side] = none
+    @without[both] = none
+  } else if @without[side] is none {
+    @without[side] = @timeline
+    @without[both] = @without[1 - side]
+  }
+
+  @is_after_noise[side] = false
+  if edit @without[1 - side] is some(other) { other.hear(stream, @unfinished[side], template) }
+  @timeline.hear(stream, @unfinished[side], template)
 }
 
 pub fn Watch.is_overdue(self) -> Bool {

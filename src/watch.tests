@@ -1,4 +1,7 @@
+import arrays
+import random
 import ./rules
+import ./templates
 
 const policy = Policy { default: 10m, min_runs: 1, slack: 5s }
 
@@ -185,4 +188,113 @@ test "a blank line isn't noise on the other stream, or after a real line" {
 test "all of an endless line of noise is noise" {
   events: List<Event> = [:out("waiting{".".repeat(600)}"), :wait(1s), :out("."), :wait(1s)]
   expect pauses_of(events, noisy) == [("", 2s)]
+}
+
+test "an unfinished line counts until it proves to be noise, and then it never came" {
+  events: List<Event> = [
+    :out("a\n"),
+    :wait(1s),
+    :err("\u{1b}[1m"),
+    :wait(1s),
+    :err("wait"),
+    :wait(1s),
+  ]
+  expect pauses_of(events, noisy) == [("", 0s), ("a", 1s), ("wait", 1s)]
+  expect pauses_of(events + [:err("ing"), :wait(1s)], noisy) == [("", 0s), ("a", 4s)]
+  expect pauses_of(events + [:out("b\n"), :wait(5s), :err("ing\n"), :wait(1s)], noisy)
+    == [("", 0s), ("a", 3s), ("b", 6s)]
+}
+
+test "noise that grows into a real line counts from then" {
+  expect pauses_of([:wait(1s), :out("db"), :wait(2s), :out(" is up\n"), :wait(4s)], "noise db")
+    == [("", 3s), ("db is up", 4s)]
+}
+
+// Under these rules a line can turn from real to noise and back again, any number of times.
+const fickle = "noise ab\nnoise b*a"
+
+fn model_is_noise(line: Str) -> Bool {
+  line == "ab" or (line.starts_with("b") and line.ends_with("a"))
+}
+
+// One write's part of one line. `text` is the whole of that line so far.
+data Part { at: Duration, stream: Stream, line_number: Int, text: Text }
+
+fn model_parts(writes: [Write]) -> List<Part> {
+  var parts = List<Part>(), written: [Text; 2] = ["", ""], at = 0s
+  for write in writes {
+    at += write.gap.length
+    edit all = written[Int(write.stream)]
+    first = all.count("\n")
+    for piece in write.pieces[..write.count] { all.add(piece.text.replace("\r", "\n")) }
+    for line_number, text in all.lines() {
+      if line_number >= first {
+        parts.push(Part { at, stream: write.stream, line_number, text })
+      }
+    }
+  }
+
+  parts
+}
+
+// The parts that are left once the noise has been struck out, with hindsight.
+fn model_real_parts(parts: [Part]) -> List<Part> {
+  var real = List<Part>()
+  for index, part in parts {
+    latest = parts[..=index].last_where(each => each.stream == part.stream and each.text != "")
+    if latest is some(line) and model_is_noise(line.text) {
+      real.retain(each => each.stream != part.stream or each.line_number != part.line_number)
+    } else {
+      real.push(part)
+    }
+  }
+
+  real
+}
+
+fn model_in_force(real: [Part]) -> List<Text> {
+  latest = real.last_where(part => part.text != "") else return [""]
+  if real.last_where(part => part.text != "" and part.stream != latest.stream) is some(rival)
+      and latest.at - rival.at <= 50ms {
+    return [rival.text, latest.text]
+  }
+
+  [latest.text]
+}
+
+fn model_lesson(real: [Part], now: Duration) -> Map<Text, Pause> {
+  var longest = Map<Text, Pause>()
+  for done in 0..=real.size {
+    pause = (real.get(done)?.at else now) - (real[..done].last()?.at else 0s)
+    for text in model_in_force(real[..done]) {
+      template = templates.template_of(text)
+      longest[template] = max(pause, longest.get(template) else 0s)
+    }
+  }
+
+  longest
+}
+
+test "the silence, the last lines and the lesson are those of the run without its noise" (
+  seed: Int,
+) {
+  var rng = random.new(seed), watch = play([], given: fickle), writes = List<Write>(), now = 0s
+  for _ in 0..30 {
+    write = Write {
+      gap: Gap.all[rng.below(4)],
+      stream: Stream.all[rng.below(2)],
+      pieces: arrays.map([3, 3, 4], kinds => Piece.all[rng.below(kinds)]),
+      count: 1 + rng.below(3),
+    }
+
+    writes.push(write)
+    now += write.gap.length
+    watch.sit_through(write.gap.length)
+    watch.hear(write.stream, write.pieces[..write.count].map(piece => piece.text).join(""))
+
+    real = model_real_parts(model_parts(writes))
+    expect watch.timeline.silence == now - (real.last()?.at else 0s)
+    expect watch.timeline.last_lines.map(line => line.text.utf8_lossy()) == model_in_force(real)
+    expect watch.finish().longest == model_lesson(real, now)
+  }
 }
