@@ -53,7 +53,7 @@ Rules
   during a silence, the report shows the latest noise that had text.
 - An unfinished line counts as what it matches so far. Once that's noise, the silence, the last line and
   what's learned are as if it had never come. If it grows into a real line after all, it counts from then.
-- The exception: if noise came during a silence, and the allowance had run out before an unfinished line
+- The exception: if a silence had noise in it and was past its allowance before an unfinished line
   began, that line doesn't put off the stop while it could still become noise.
 - Once noise has come in a silence, each round of writing counts toward a stop for at most 10 ms. The
   rest is taken to be a wait for my reader.

@@ -563,3 +563,20 @@ test "noise passes through without ending a silence, and the report shows the la
     expect later.exit_code == 124 and not later.stderr.contains("noise")
   })
 }
+
+test "noise that's written in pieces doesn't keep the command alive" {
+  with_lull(() => {
+    write_file("rules", "noise waiting for db*\n")
+    var steps: List<ScriptStep> = [:stdout("Connecting\nwaiting for db\n")]
+    between_lines = each(100ms, 0s)
+    for attempt in 0..25 {
+      rest = "ing for db (attempt {attempt})\r\n\n"
+      steps.append([:stderr("wait"), :sleep(100ms), :stderr(rest), :sleep(between_lines)])
+    }
+
+    result = run_build(steps + [:stdout("late\n")], "--rules rules -d 1s")
+    expect result.exit_code == 124 and result.stdout == "Connecting\nwaiting for db\n"
+    expect result.stderr.contains("last line:    Connecting\n")
+    expect result.stderr.contains("last noise:   waiting for db (attempt ")
+  })
+}

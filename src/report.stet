@@ -8,9 +8,10 @@ import ./watch { Watch }
 
 // Says why the command was stopped, and shows its last line beside that line's usual pauses.
 pub fn stall(run: Watch) -> Text {
-  var lines: List<Text> = ["stopped the command after {length(run.timeline.silence)} of silence"]
-  for line in run.timeline.last_lines { lines.append(about_line(run, line)) }
-  if run.timeline.is_noisy { lines.push("  last noise:   {run.last_noise}") }
+  judged = run.judged()
+  var lines: List<Text> = ["stopped the command after {length(judged.silence)} of silence"]
+  for line in judged.last_lines { lines.append(about_line(run, line)) }
+  if judged.noisy_since is not none { lines.push("  last noise:   {run.last_noise}") }
   lines.join("\n")
 }
 

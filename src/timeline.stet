@@ -18,8 +18,8 @@ pub type Timeline {
   // both, so the order in which they happened to be read can't get the command stopped.
   pub readonly last_lines: List<Line>,
   pub readonly silence: Pause = 0s,
-  // Whether any noise has come during this silence.
-  pub readonly is_noisy: Bool = false,
+  // How far into this silence its first noise came, if any has.
+  pub readonly noisy_since: Pause? = none,
   // How long lull has had nothing to read, in all. Only this sets two streams' lines apart. While
   // lull is busy or kept waiting, output piles up on both, and the order of reading says nothing.
   idle_time: Duration = 0s,
@@ -88,7 +88,7 @@ pub fn Timeline.note_idle(edit self, time: Duration) {
   @idle_time += time
 }
 
-pub fn Timeline.note_noise(edit self) { @is_noisy = true }
+pub fn Timeline.note_noise(edit self) { @noisy_since = @noisy_since else @silence }
 
 // Ends the silence, and makes this line the last one. A blank line says nothing about what the
 // command is doing, so the line before it stays in force.
@@ -96,7 +96,7 @@ pub fn Timeline.hear(edit self, stream: Stream, text: [u8], take template: Text)
   claim @has_ended_silence_of(old self)
 
   if @silence > 0s { @end_silence() }
-  @is_noisy = false
+  @noisy_since = none
   if template.is_empty() { return }
 
   // If more lines follow at once, this is all the pause that the line gets.
@@ -123,6 +123,12 @@ pub fn Timeline.allowance(self, known: History, policy: Policy) -> Duration {
   }
 
   longest
+}
+
+// Whether, this long ago, the silence already had noise in it and was past its allowance.
+pub fn Timeline.was_overdue_in_noise(self, ago: Pause, known: History, policy: Policy) -> Bool {
+  then = @silence - ago
+  @noisy_since is some(first) and first <= then and then > @allowance(known, policy)
 }
 
 // Returns what the run has to teach, which includes the pause between its last line and its end.

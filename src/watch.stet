@@ -22,6 +22,8 @@ pub type Watch {
   pub readonly timeline: Timeline = Timeline.new(),
   // The timelines without each stream's line in doubt, and without both, if there are such lines.
   without: [Timeline?; 3] = [none, none, none],
+  // How long each stream's line has been in doubt, if it is.
+  doubted_for: [Pause; 2] = [0s, 0s],
   // The start of each stream's line that hasn't ended yet.
   unfinished: [List<u8>; 2] = [[], []],
   // Whether each stream's latest line is noise, leaving aside blank ones.
@@ -60,6 +62,7 @@ pub fn Watch.pass_time(edit self, time: Pause) {
   claim @timeline.last_lines == old @timeline.last_lines
 
   @in_each_timeline((edit each) => each.pass_time(time))
+  for edit age in @doubted_for { age += time }
 }
 
 // Notes that neither stream had anything to read for this long. `pass_time` is told of it as well.
@@ -131,6 +134,7 @@ fn Watch.hear_real(edit self, stream: Stream, take template: Text, is_in_doubt: 
   } else if @without[side] is none {
     @without[side] = @timeline
     @without[both] = @without[1 - side]
+    @doubted_for[side] = 0s
   }
 
   @is_after_noise[side] = false
@@ -138,9 +142,20 @@ fn Watch.hear_real(edit self, stream: Stream, take template: Text, is_in_doubt: 
   @timeline.hear(stream, @unfinished[side], template)
 }
 
+// The timeline that a stop and its report go by. Noise may always be read up to the middle of a
+// line, so one that's in doubt can't rescue a noisy silence that was overdue before it began.
+pub fn Watch.judged(self) -> read Timeline {
+  for index, slot in @without {
+    age = if index == both { max(@doubted_for[0], @doubted_for[1]) } else { @doubted_for[index] }
+    if slot is some(other) and other.was_overdue_in_noise(age, @history, @policy) { return other }
+  }
+
+  @timeline
+}
+
 pub fn Watch.is_overdue(self) -> Bool {
-  spec silence = @timeline.silence
-  spec last_lines = @timeline.last_lines
+  spec silence = @judged().silence
+  spec last_lines = @judged().last_lines
 
   claim result
     == (silence > 0s
@@ -160,7 +175,8 @@ pub fn Watch.is_overdue(self) -> Bool {
     }
   }
 
-  @timeline.silence > @timeline.allowance(@history, @policy)
+  judged = @judged()
+  judged.silence > judged.allowance(@history, @policy)
 }
 
 pub fn Watch.finish(take self) -> Lesson {

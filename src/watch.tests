@@ -298,3 +298,38 @@ test "the silence, the last lines and the lesson are those of the run without it
     expect watch.finish().longest == model_lesson(real, now)
   }
 }
+
+test "noise is stopped however it's cut up, on either stream or both" (seed: Int) {
+  given = each(noisy, "noise *db", "noise waiting for db\nallow 1h *")
+  noise = "\u{1b}[1mwaiting for db\r\n\n".repeat(200)
+  var rng = random.new(seed), watch = play([], given: given), sent = [0, 0]
+  stream_count = 1 + rng.below(2)
+  for look in 1..=70 {
+    watch.sit_through(10s)
+    for side in 0..stream_count {
+      // Each read ends within the first 10 of a line's 21 bytes, before it can be known for noise.
+      end = 21 * (sent[side] / 21 + 1 + rng.below(2)) + 1 + rng.below(10)
+      if look % 2 == side or rng.below(2) == 0 {
+        watch.hear(Stream.all[side], noise.bytes[sent[side]..end])
+        sent[side] = end
+      }
+    }
+
+    if look <= 60 { expect not watch.is_overdue() }
+    if look >= 62 {
+      expect watch.is_overdue() and watch.judged().silence == 10s * look
+    }
+  }
+}
+
+test "an unfinished line keeps its allowance, unless it's late and could be more of the noise" {
+  late: List<Event> = [:out("a\nwaiting\n"), :wait(9m), :out("wait"), :wait(2m)]
+  expect not play(late, given: noisy).is_overdue()
+  expect play(late + [:out("ing\nwait")], given: noisy).is_overdue()
+  expect not play(late + [:out("ing\nlink")], given: noisy).is_overdue()
+  expect not play(late + [:out("ing\nUp")], given: "allow 1h Up*\nnoise *ing").is_overdue()
+
+  // This one came a moment late, but before any noise.
+  events: List<Event> = [:wait(10m + 1ms), :out("Up"), :wait(30m), :err("waiting\n"), :wait(30m)]
+  expect not play(events, given: "noise *ing\nallow 1h Up*").is_overdue()
+}
