@@ -32,6 +32,8 @@ pub type Relay {
   // The stream that shows where lull's own messages do, and whether it has left a line unfinished.
   beside_messages: Stream,
   is_mid_line: Bool = false,
+  // How long the writes of the latest `pass_on` took.
+  pub readonly write_time: Duration = 0s,
   // Set once some output couldn't be written.
   pub readonly loss: Loss? = none,
 }
@@ -153,12 +155,15 @@ pub fn Relay.pass_on(edit self, hear: fn(Stream, [u8])) -> Int {
     }
   }
 
+  @write_time = 0s
   var total = 0
   for channel in replace(edit @channels, []) {
     chunk = channel.read()
     total += chunk.bytes.size
     if not chunk.bytes.is_empty() { hear(chunk.stream, chunk.bytes) }
+    began = Clock.monotonic()
     is_written = chunk.bytes.is_empty() or @write(chunk.stream, chunk.bytes)
+    @write_time += Clock.monotonic() - began
 
     // Closing a channel whose output can't be written gives the command the broken pipe that it
     // would have had without lull. A terminal would only give it write errors, so lull sends the

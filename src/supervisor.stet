@@ -224,7 +224,9 @@ fn Run.look(edit self, edit silences: Watch) -> Int {
   claim has_every_holdup(@timer) and if old @timer.was_held_up { @timer.was_held_up }
   claim @output.is_faithful(old @output)
 
-  silences.pass_time(@timer.lap(Clock.monotonic()))
+  time = @timer.lap(Clock.monotonic())
+  silences.pass_time(time)
+  silences.note_writing(min(@output.write_time, time))
   spec counted = silences
   @output.pass_on((stream, chunk) => {
     invariant silences.keeps_pauses_of(counted)

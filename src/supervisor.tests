@@ -6,6 +6,7 @@ import sockets { FakeSignals }
 import system { Disks, FakeDisk }
 import unix { FakeMachine, FakeProcess, FakeStderr, FakeTerminal }
 import ./history { History, Policy }
+import ./rules
 
 // Takes this long over each write.
 data Reader { delay: Duration }
@@ -39,10 +40,11 @@ fn supervise(
   script: Script,
   reader_delay: Duration,
   known: History = History.new(),
+  given: Str = "",
 ) -> (Outcome, Watch) {
   Exec.register_once("build", script)
   job = Job { program: "build", arguments: [], has_pty: false, may_stop: true, grace: 10s }
-  var silences = Watch.new(known, policy)
+  var silences = Watch.new(known, Policy { ..policy, rules: rules.parse(given) })
   with Stdout = Reader { delay: reader_delay } {
     outcome = run(job, edit silences)
     (outcome, silences)
@@ -62,6 +64,26 @@ test "a reader that was slow for a moment doesn't get the link step stopped" {
   var known = History.new()
   known.learn(supervise(Script { steps }, 0s).1.finish())
   expect supervise(Script { steps }, 1s, known).0.ending is :exited(0)
+}
+
+// Supervises this much noise, which the start's allowance of about 5 s has to cover.
+fn flood(megabytes: Int, reader_delay: Duration, pause: Duration) -> (Outcome, Watch) {
+  var known = History.new()
+  known.learn(Watch.new(History.new(), policy).finish())
+  noise = "waiting{".".repeat(9992)}\n".repeat(100 * megabytes)
+  supervise(
+    Script { steps: [:stdout(noise), :sleep(pause)] },
+    reader_delay,
+    known,
+    "noise waiting*",
+  )
+}
+
+test "a reader that's slow to take the noise doesn't get the command stopped, or hide a hang" {
+  delay = each(200ms, 2s)
+  (outcome, silences) = flood(3, delay, 1s)
+  expect outcome.ending is :exited(0) and silences.finish().longest[""] > 8s
+  expect flood(3, delay, 30s).0.ending is :stopped(_)
 }
 
 table Wait | length: Duration {

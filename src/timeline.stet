@@ -5,6 +5,9 @@ import ./history { History, Lesson, Pause, Policy }
 // Lines this close together on different streams may be read in either order.
 const tie_window = 50ms
 
+// A reader that keeps up takes a round of output in less than this.
+const prompt_write = 10ms
+
 // The template of the silence before any output. No line has it, since blank lines are skipped.
 pub const start_template = ""
 
@@ -20,6 +23,8 @@ pub type Timeline {
   pub readonly silence: Pause = 0s,
   // How far into this silence its first noise came, if any has.
   pub readonly noisy_since: Pause? = none,
+  // How much of this silence went on waiting for lull's reader to take that noise.
+  pub readonly excused: Pause = 0s,
   // How long lull has had nothing to read, in all. Only this sets two streams' lines apart. While
   // lull is busy or kept waiting, output piles up on both, and the order of reading says nothing.
   idle_time: Duration = 0s,
@@ -90,6 +95,11 @@ pub fn Timeline.note_idle(edit self, time: Duration) {
 
 pub fn Timeline.note_noise(edit self) { @noisy_since = @noisy_since else @silence }
 
+// A command with a lot of noise to write can get no further than its reader does.
+pub fn Timeline.note_writing(edit self, time: Duration) {
+  if @noisy_since is not none and time > prompt_write { @excused += time - prompt_write }
+}
+
 // Ends the silence, and makes this line the last one. A blank line says nothing about what the
 // command is doing, so the line before it stays in force.
 pub fn Timeline.hear(edit self, stream: Stream, text: [u8], take template: Text) {
@@ -97,6 +107,7 @@ pub fn Timeline.hear(edit self, stream: Stream, text: [u8], take template: Text)
 
   if @silence > 0s { @end_silence() }
   @noisy_since = none
+  @excused = 0s
   if template.is_empty() { return }
 
   // If more lines follow at once, this is all the pause that the line gets.
@@ -128,7 +139,7 @@ pub fn Timeline.allowance(self, known: History, policy: Policy) -> Duration {
 // Whether, this long ago, the silence already had noise in it and was past its allowance.
 pub fn Timeline.was_overdue_in_noise(self, ago: Pause, known: History, policy: Policy) -> Bool {
   then = @silence - ago
-  @noisy_since is some(first) and first <= then and then > @allowance(known, policy)
+  @noisy_since is some(first) and first <= then and then - @excused > @allowance(known, policy)
 }
 
 // Returns what the run has to teach, which includes the pause between its last line and its end.

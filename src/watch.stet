@@ -73,6 +73,11 @@ pub fn Watch.note_idle(edit self, time: Duration) {
   @in_each_timeline((edit each) => each.note_idle(time))
 }
 
+// Notes that this much of the time that has just passed went on writing the output.
+pub fn Watch.note_writing(edit self, time: Duration) {
+  @in_each_timeline((edit each) => each.note_writing(time))
+}
+
 fn Watch.in_each_timeline(edit self, change: fn(edit Timeline)) {
   change(edit @timeline)
   for edit slot in @without {
@@ -154,7 +159,7 @@ pub fn Watch.judged(self) -> read Timeline {
 }
 
 pub fn Watch.is_overdue(self) -> Bool {
-  spec silence = @judged().silence
+  spec silence = @judged().silence - @judged().excused
   spec last_lines = @judged().last_lines
 
   claim result
@@ -176,7 +181,7 @@ pub fn Watch.is_overdue(self) -> Bool {
   }
 
   judged = @judged()
-  judged.silence > judged.allowance(@history, @policy)
+  judged.silence - judged.excused > judged.allowance(@history, @policy)
 }
 
 pub fn Watch.finish(take self) -> Lesson {

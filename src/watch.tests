@@ -333,3 +333,16 @@ test "an unfinished line keeps its allowance, unless it's late and could be more
   events: List<Event> = [:wait(10m + 1ms), :out("Up"), :wait(30m), :err("waiting\n"), :wait(30m)]
   expect not play(events, given: "noise *ing\nallow 1h Up*").is_overdue()
 }
+
+test "a write counts for up to 10 ms in a noisy silence, and in full in any other" {
+  (text, writing, is_overdue) =
+    each(("waiting\n", 10ms, true), ("waiting\n", 11ms, false), ("waiting\na\n", 300ms, true))
+
+  var watch = play([:out(text), :wait(10m + 1ms)], given: noisy)
+  watch.note_writing(writing)
+  expect watch.is_overdue() == is_overdue
+
+  watch.hear(:output, "b\nwaiting\n")
+  watch.sit_through(10m + 1ms)
+  expect watch.is_overdue()
+}
