@@ -57,7 +57,8 @@ Rules
   began, that line doesn't put off the stop while it could still become noise.
 - Once noise has come in a silence, each round of writing counts toward a stop for at most 10 ms. The
   rest is taken to be a wait for my reader.
-- Lines with over a quarter of a second of noise between them are never both the last line.
+- Lines with over a quarter of a second of noise between them, apart from such waits, are never both the
+  last line.
 
 Learning
 - A run teaches nothing if lull got SIGINT, SIGQUIT, SIGTERM or SIGHUP, or couldn't write all the

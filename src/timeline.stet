@@ -5,6 +5,9 @@ import ./history { History, Lesson, Pause, Policy }
 // Lines this close together on different streams may be read in either order.
 const tie_window = 50ms
 
+// Reading noise for this long clears whatever had piled up on the other stream.
+const longest_backlog = 250ms
+
 // A reader that keeps up takes a round of output in less than this.
 const prompt_write = 10ms
 
@@ -25,8 +28,9 @@ pub type Timeline {
   pub readonly noisy_since: Pause? = none,
   // How much of this silence went on waiting for lull's reader to take that noise.
   pub readonly excused: Pause = 0s,
-  // How long lull has had nothing to read, in all. Only this sets two streams' lines apart. While
-  // lull is busy or kept waiting, output piles up on both, and the order of reading says nothing.
+  // How long lull has had nothing to read, or only a long stretch of noise. Only this sets two
+  // streams' lines apart. While lull is busy or kept waiting, output piles up on both, and the
+  // order of reading says nothing.
   idle_time: Duration = 0s,
   lesson: Lesson,
 }
@@ -105,6 +109,9 @@ pub fn Timeline.note_writing(edit self, time: Duration) {
 pub fn Timeline.hear(edit self, stream: Stream, text: [u8], take template: Text) {
   claim @has_ended_silence_of(old self)
 
+  // A flood of noise leaves lull no idle time, but mustn't keep an old line tied with this one.
+  if @noisy_since is not none and @counted_silence() > longest_backlog { @idle_time += @silence }
+
   if @silence > 0s { @end_silence() }
   @noisy_since = none
   @excused = 0s
@@ -126,6 +133,9 @@ fn Timeline.end_silence(edit self) {
   for line in @last_lines { @lesson.note(line.template, @silence) }
   @silence = 0s
 }
+
+// The part of the silence that's held against the command.
+pub fn Timeline.counted_silence(self) -> Duration { @silence - @excused }
 
 pub fn Timeline.allowance(self, known: History, policy: Policy) -> Duration {
   var longest = 0s

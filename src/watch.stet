@@ -159,7 +159,7 @@ pub fn Watch.judged(self) -> read Timeline {
 }
 
 pub fn Watch.is_overdue(self) -> Bool {
-  spec silence = @judged().silence - @judged().excused
+  spec silence = @judged().counted_silence()
   spec last_lines = @judged().last_lines
 
   claim result
@@ -181,7 +181,7 @@ pub fn Watch.is_overdue(self) -> Bool {
   }
 
   judged = @judged()
-  judged.silence - judged.excused > judged.allowance(@history, @policy)
+  judged.counted_silence() > judged.allowance(@history, @policy)
 }
 
 pub fn Watch.finish(take self) -> Lesson {

@@ -346,3 +346,12 @@ test "a write counts for up to 10 ms in a noisy silence, and in full in any othe
   watch.sit_through(10m + 1ms)
   expect watch.is_overdue()
 }
+
+test "a flood of noise sets two streams' lines apart, unless lull was waiting for its reader" {
+  (busy, writing, count) = each((250ms, 0s, 2), (251ms, 0s, 1), (300ms, 300ms, 2))
+  var watch = play([:out("a\nwaiting\n")], given: noisy)
+  watch.pass_time(busy)
+  watch.note_writing(writing)
+  watch.hear(:error, "b\n")
+  expect watch.timeline.last_lines.size == count
+}
