@@ -47,17 +47,9 @@ pub spec fn Rules.has_noise(self) -> Bool {
 pub type Reading = real(template: Text) | noise(shown: Text)
 
 pub fn Rules.read(self, line: [u8]) -> Reading {
-  // With no rules, every line keeps its template.
-  claim if @list.is_empty() { result == :real(templates.template_of(line)) }
-
-  if not @list.is_empty() {
-    shown = templates.shown(line)
-    if @first_match(shown) is some(rule) {
-      return if rule.kind is :noise { :noise(shown) } else { :real(rule.template()) }
-    }
-  }
-
-  :real(templates.template_of(line))
+  shown = templates.shown(line)
+  rule = @first_match(shown) else return :real(templates.template_of(line))
+  if rule.kind is :noise { :noise(shown) } else { :real(rule.template()) }
 }
 
 fn Rules.first_match(self, shown: Str) -> read Rule? {
@@ -68,8 +60,6 @@ fn Rules.first_match(self, shown: Str) -> read Rule? {
 // Whether more bytes could make this unfinished line noise. If this is false, none can.
 pub fn Rules.may_become_noise(self, line: [u8]) -> Bool {
   claim if result { @has_noise() }
-
-  if @list.is_empty() { return false }
 
   // The last character may have been cut in two.
   shown = templates.shown(line)

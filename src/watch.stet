@@ -5,6 +5,7 @@
 // then the other stream may have moved on, so it can't simply be undone. Instead the watch also
 // follows the run as it would be without that line, and switches to that timeline if it has to.
 import ./history { History, Lesson, Pause, Policy }
+import ./templates
 import ./timeline { Stream, Timeline }
 
 // Only the start of a long line is looked at. All of it is still passed on.
@@ -97,7 +98,14 @@ pub fn Watch.hear(edit self, stream: Stream, chunk: [u8]) {
     end = rest.find_in(line_ends) else rest.size
     edit line = @unfinished[Int(stream)]
     line.extend(rest[..end].first_items(max_line_bytes - line.size))
-    @follow_line(stream, end < rest.size)
+
+    // With no rules, `follow_line` would come to the same, but more slowly.
+    if @policy.rules.list.is_empty() {
+      @timeline.hear(stream, line, templates.template_of(line))
+    } else {
+      @follow_line(stream, end < rest.size)
+    }
+
     if end == rest.size { return }
     @unfinished[Int(stream)].clear()
     rest = rest[end + 1..]
