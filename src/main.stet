@@ -137,7 +137,7 @@ fn dispatch(options: Options, given: Rules) -> u8 {
       and run_watch.policy.min_runs == options.min_runs
       and run_watch.policy.slack == options.slack
       and run_watch.policy.rules == given
-      and run_watch.timeline.silence == 0s
+      and run_watch.longest_silence() == 0s
       and every store.load(_) returned known { identical(run_watch.history, known) }
       and (store.load returned _ or run_watch.history.templates.is_empty())
   }

@@ -47,6 +47,8 @@ pub spec fn Rules.has_noise(self) -> Bool {
 pub type Reading = real(template: Text) | noise(shown: Text)
 
 pub fn Rules.read(self, line: [u8]) -> Reading {
+  claim if result is :noise(_) { @has_noise() }
+
   shown = templates.shown(line)
   rule = @first_match(shown) else return :real(templates.template_of(line))
   if rule.kind is :noise { :noise(shown) } else { :real(rule.template()) }

@@ -177,14 +177,16 @@ fn Run.follow(edit self, job: Job, edit silences: Watch) -> Ending? {
     run.timer.last_look == old @timer.last_look or Clock.monotonic returned run.timer.last_look
   }
 
-  // The overdue silence is no longer than the time since the start, or since any look that
-  // found output.
+  // The overdue silence is no longer than the time since the start, or with no noise rules, since
+  // any look that found output.
   claim before Run.stop(run, _) {
     last Watch.is_overdue(judged) returned _
-      and judged.timeline.silence
-        <= old silences.timeline.silence + (run.timer.last_look - old @timer.last_look)
+      and judged.longest_silence()
+        <= (old silences).longest_silence() + (run.timer.last_look - old @timer.last_look)
       and every Run.look(then, _) returned size {
-        size == 0 or judged.timeline.silence <= run.timer.last_look - then.timer.last_look
+        size == 0
+          or judged.policy.rules.has_noise()
+          or judged.longest_silence() <= run.timer.last_look - then.timer.last_look
       }
   }
 
@@ -195,10 +197,12 @@ fn Run.follow(edit self, job: Job, edit silences: Watch) -> Ending? {
   while not Exec.has_ended(@child) {
     invariant @output.is_faithful(old @output)
     invariant has_every_holdup(@timer)
-    invariant silences.timeline.silence
-      <= old silences.timeline.silence + (@timer.last_look - old @timer.last_look)
+    invariant silences.longest_silence()
+      <= (old silences).longest_silence() + (@timer.last_look - old @timer.last_look)
     invariant every Run.look(then, _) returned size {
-      size == 0 or silences.timeline.silence <= @timer.last_look - then.timer.last_look
+      size == 0
+        or silences.policy.rules.has_noise()
+        or silences.longest_silence() <= @timer.last_look - then.timer.last_look
     }
 
     if job.may_stop and silences.is_overdue() { return @stop(job.grace) }
@@ -214,11 +218,16 @@ fn Run.follow(edit self, job: Job, edit silences: Watch) -> Ending? {
 
 // Counts the time since the last look, and then passes on any output. Returns how many bytes came.
 fn Run.look(edit self, edit silences: Watch) -> Int {
-  // Output ends the silence. With none, the whole lap is added to it.
+  // Output ends the silence, unless it may be noise. With none, the whole lap is added to it.
   claim last Stopwatch.lap returned lap
     and lap <= @timer.last_look - old @timer.last_look
-    and silences.timeline.silence
-      == if result == 0 { old silences.timeline.silence + lap } else { 0s }
+    and silences.longest_silence() <= (old silences).longest_silence() + lap
+    and if result == 0 {
+      silences.longest_silence() == (old silences).longest_silence() + lap
+    } else {
+      silences.policy.rules.has_noise() or silences.longest_silence() == 0s
+    }
+
   claim any Clock.monotonic returned now { now == @timer.last_look }
   claim silences.keeps_pauses_of(old silences) and has_every_pause(silences)
   claim has_every_holdup(@timer) and if old @timer.was_held_up { @timer.was_held_up }

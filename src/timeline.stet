@@ -76,6 +76,14 @@ pub spec fn Timeline.has_ended_silence_of(self, earlier: Timeline) -> Bool {
     and earlier.accounts_for(@lesson)
 }
 
+// Whether the two have the same silence and last lines, and have learned the same.
+pub spec fn Timeline.agrees_with(self, other: Timeline) -> Bool {
+  @silence == other.silence
+    and @excused == other.excused
+    and @last_lines == other.last_lines
+    and identical(@lesson, other.lesson)
+}
+
 pub fn Timeline.new() -> Timeline {
   claim result.silence == 0s
 
@@ -101,6 +109,9 @@ pub fn Timeline.note_noise(edit self) { @noisy_since = @noisy_since else @silenc
 
 // A command with a lot of noise to write can get no further than its reader does.
 pub fn Timeline.note_writing(edit self, time: Duration) {
+  // No more is excused than the wait, and nothing in a silence that has no noise.
+  claim @excused == old @excused + if @noisy_since is none { 0s } else { max(time - 10ms, 0s) }
+
   if @noisy_since is not none and time > prompt_write { @excused += time - prompt_write }
 }
 

@@ -35,6 +35,21 @@ pub type Watch {
   // A whole run is judged by the history and the choices that it began with.
   claim every method { identical(@history, old @history) and @policy == old @policy }
 
+  claim (@without[both] is not none) == (@without[0] is not none and @without[1] is not none)
+
+  // Taking a line back never shortens the silence.
+  claim every side in 0..2 {
+    if @without[side] is some(other) {
+      @timeline.silence <= other.silence <= (@without[both]?.silence else other.silence)
+    }
+  }
+
+  // With no noise rules, nothing is ever in doubt, taken for noise or excused.
+  claim @policy.rules.has_noise()
+    or (@timeline.noisy_since is none
+      and @timeline.excused == 0s
+      and every side in 0..2 { @without[side] is none and not @is_after_noise[side] })
+
   // No pause is ever dropped.
   claim every pub method { @keeps_pauses_of(old self) }
 
@@ -51,37 +66,51 @@ pub spec fn Watch.keeps_pauses_of(self, earlier: Watch) -> Bool {
   }
 }
 
+// The longest that the present silence could prove to be.
+pub spec fn Watch.longest_silence(self) -> Duration {
+  (@without[both] else @without[0] else @without[1] else @timeline).silence
+}
+
+// The run as it would be without the stream's line in doubt, if it has one.
+spec fn Watch.undisturbed_by(self, stream: Stream) -> Timeline {
+  @without[Int(stream)] else @timeline
+}
+
 pub fn Watch.new(take known: History, policy: Policy) -> Watch {
   claim identical(result.history, known) and result.policy == policy
-  claim result.timeline.silence == 0s
+  claim result.longest_silence() == 0s
 
   Watch { history: known, policy }
 }
 
 pub fn Watch.pass_time(edit self, time: Pause) {
   claim @timeline.silence == old @timeline.silence + time
+  claim @longest_silence() == (old self).longest_silence() + time
   claim @timeline.last_lines == old @timeline.last_lines
 
-  @in_each_timeline((edit each) => each.pass_time(time))
+  change_all(edit @timeline, edit @without, (edit each) => each.pass_time(time))
   for edit age in @doubted_for { age += time }
 }
 
 // Notes that neither stream had anything to read for this long. `pass_time` is told of it as well.
 pub fn Watch.note_idle(edit self, time: Duration) {
   claim @timeline.silence == old @timeline.silence
+  claim @longest_silence() == (old self).longest_silence()
   claim @timeline.last_lines == old @timeline.last_lines
 
-  @in_each_timeline((edit each) => each.note_idle(time))
+  change_all(edit @timeline, edit @without, (edit each) => each.note_idle(time))
 }
 
 // Notes that this much of the time that has just passed went on writing the output.
 pub fn Watch.note_writing(edit self, time: Duration) {
-  @in_each_timeline((edit each) => each.note_writing(time))
+  claim @longest_silence() == (old self).longest_silence()
+
+  change_all(edit @timeline, edit @without, (edit each) => each.note_writing(time))
 }
 
-fn Watch.in_each_timeline(edit self, change: fn(edit Timeline)) {
-  change(edit @timeline)
-  for edit slot in @without {
+fn change_all(edit first: Timeline, edit others: [Timeline?; 3], change: fn(edit Timeline)) {
+  change(edit first)
+  for edit slot in others {
     if edit slot is some(other) { change(edit other) }
   }
 }
@@ -93,8 +122,15 @@ pub fn Watch.hear(edit self, stream: Stream, chunk: [u8]) {
     @timeline.has_ended_silence_of(old @timeline)
   }
 
+  claim @longest_silence() <= (old self).longest_silence()
+
   var rest = chunk
   while not rest.is_empty() {
+    invariant @keeps_pauses_of(old self) and @longest_silence() <= (old self).longest_silence()
+    invariant @policy.rules.has_noise()
+      or @timeline.has_ended_silence_of(old @timeline)
+      or (rest.size == chunk.size and identical(@timeline, old @timeline))
+
     end = rest.find_in(line_ends) else rest.size
     edit line = @unfinished[Int(stream)]
     line.extend(rest[..end].first_items(max_line_bytes - line.size))
@@ -112,8 +148,35 @@ pub fn Watch.hear(edit self, stream: Stream, chunk: [u8]) {
   }
 }
 
+// Whether the stream's current line matches a noise rule so far, or is blank and follows noise.
+spec fn Watch.is_in_noise(self, stream: Stream) -> Bool {
+  match @policy.rules.read(@unfinished[Int(stream)]) {
+    :noise(_) => true
+    :real(template) => template.is_empty() and @is_after_noise[Int(stream)]
+  }
+}
+
 // Counts the stream's current line as what it matches so far.
 fn Watch.follow_line(edit self, stream: Stream, has_ended: Bool) {
+  spec is_noise = (old self).is_in_noise(stream)
+
+  // Noise never shortens a silence, and leaves the run as it would be without that line.
+  claim if is_noise {
+    @timeline.silence >= old @timeline.silence
+      and @timeline.agrees_with((old self).undisturbed_by(stream))
+  }
+
+  // Anything else ends the silence, and for good once its line has ended.
+  claim is_noise or @timeline.has_ended_silence_of(old @timeline)
+  claim if has_ended and not is_noise { @longest_silence() == 0s }
+
+  claim @keeps_pauses_of(old self) and @longest_silence() <= (old self).longest_silence()
+
+  // A line in doubt leaves no trace on the timeline that's without it.
+  claim if @without[Int(stream)] is some(other) {
+    other.agrees_with((old self).undisturbed_by(stream))
+  }
+
   side = Int(stream)
   match @policy.rules.read(@unfinished[side]) {
     :noise(shown) => {
@@ -129,6 +192,8 @@ fn Watch.follow_line(edit self, stream: Stream, has_ended: Bool) {
 }
 
 fn Watch.hear_noise(edit self, stream: Stream) {
+  proved require @policy.rules.has_noise()
+
   side = Int(stream)
   if @without[side].take() is some(undisturbed) {
     @timeline = undisturbed
@@ -136,10 +201,12 @@ fn Watch.hear_noise(edit self, stream: Stream) {
   }
 
   @is_after_noise[side] = true
-  @in_each_timeline((edit each) => each.note_noise())
+  change_all(edit @timeline, edit @without, (edit each) => each.note_noise())
 }
 
 fn Watch.hear_real(edit self, stream: Stream, take template: Text, is_in_doubt: Bool) {
+  proved require @policy.rules.has_noise() or not is_in_doubt
+
   side = Int(stream)
   if not is_in_doubt {
     @without[side] = none
@@ -158,6 +225,8 @@ fn Watch.hear_real(edit self, stream: Stream, take template: Text, is_in_doubt: 
 // The timeline that a stop and its report go by. Noise may always be read up to the middle of a
 // line, so one that's in doubt can't rescue a noisy silence that was overdue before it began.
 pub fn Watch.judged(self) -> read Timeline {
+  claim result.silence <= @longest_silence()
+
   for index, slot in @without {
     age = if index == both { max(@doubted_for[0], @doubted_for[1]) } else { @doubted_for[index] }
     if slot is some(other) and other.was_overdue_in_noise(age, @history, @policy) { return other }
@@ -173,6 +242,11 @@ pub fn Watch.is_overdue(self) -> Bool {
   claim result
     == (silence > 0s
       and every line in last_lines { silence > @history.allowance(line.template, @policy) })
+
+  // Lines in doubt never hide a silence that's overdue, and with none there's just the one
+  // timeline.
+  claim result or @timeline.counted_silence() <= @timeline.allowance(@history, @policy)
+  claim if @without[0] is none and @without[1] is none { @judged().agrees_with(@timeline) }
 
   // A silence is never overdue if a good run had one as long after this learned kind of line.
   claim every line in last_lines {
