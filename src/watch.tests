@@ -1,4 +1,3 @@
-import arrays
 import random
 import ./rules
 import ./templates
@@ -283,7 +282,7 @@ test "the silence, the last lines and the lesson are those of the run without it
     write = Write {
       gap: Gap.all[rng.below(4)],
       stream: Stream.all[rng.below(2)],
-      pieces: arrays.map([3, 3, 4], kinds => Piece.all[rng.below(kinds)]),
+      pieces: [Piece.all[rng.below(3)], Piece.all[rng.below(3)], Piece.all[rng.below(4)]],
       count: 1 + rng.below(3),
     }
 
