@@ -45,6 +45,7 @@ When an allowance runs out, the command and everything that it started get SIGTE
 | `--grace 5s` | The time between SIGTERM and SIGKILL |
 | `--learn` | Never stops this run. Use it when a step has become slower for a good reason |
 | `--pty` | Gives the command a terminal for its output. Use it if lines come late and in bursts, as Python's do in a pipe. It isn't for pagers or full-screen programs |
+| `--rules FILE` | Reads the command's lines by your own rules, as below |
 | `-n`, `--name NAME` | Uses the history of this name. Otherwise each command line in each folder has its own |
 | `--state FOLDER` | Keeps histories there, and not in `$XDG_STATE_HOME/lull` or `~/.local/state/lull` |
 | `--show`, `--forget` | Prints or erases the history that the same options and command would use |
@@ -54,6 +55,34 @@ command can't be run, and 127 if it wasn't found. NOTES.md has the finer rules.
 
 To end a run from elsewhere, send lull SIGTERM. `kill -INT` isn't forwarded while lull and the command
 are in a terminal's foreground, since lull can't tell it from Ctrl-C.
+
+## Your own rules
+If lull misreads a command, put rules in a file, and run `lull --rules deploy.rules ./deploy`.
+
+    # deploy
+    step Deploying branch *
+    step running tests/unit.py
+    allow 20m Uploading *
+    noise waiting for db*
+
+| Rule | What it does |
+|-|-|
+| `step PATTERN` | The lines that match are one kind of line, which is learned as a template is |
+| `allow TIME PATTERN` | A step that gets this time in place of the default. Once it's learned, it gets the larger of this time and its learned allowance |
+| `noise PATTERN` | The lines pass through, but the pause after the last real line runs on, both for stopping and for learning |
+
+A pattern has to match the whole line as a report shows it, on either stream. `*` stands for any text
+or none, every other character stands for itself, and case matters. The first rule that matches wins,
+and other lines keep their templates. In the file, blank lines and those that begin with `#` are
+skipped. A mistake in it gives 125, and nothing is run or erased.
+
+Each list of rules has its own history, so give `--show` and `--forget` the same `--rules`. Only the
+patterns, their order and which of them are noise count, so you can change a time, or `step` to `allow`,
+and keep what was learned. `--show` lists a step as `rule: PATTERN`. There and in a report, an allowance
+that equals its rule's time is marked `(rule)`. A report also shows the silence's latest noise.
+
+An unfinished line counts as what it matches so far, and is forgotten if it proves to be noise. A flood
+of noise is stopped late if your reader can't keep up with it, since that wait isn't the command's fault.
 
 ## When your reader leaves
 In `lull ./poll | head -1`, the command gets SIGPIPE, as it would without lull. Under `--pty`, lull
@@ -66,10 +95,11 @@ processes whose standard output or error is then that terminal gets one SIGPIPE.
 ## What's proved
 Each of these holds for every input, and is followed by where its proof stops.
 
-**Allowances.** A template with too little history gets exactly the default. A learned allowance is
-twice its longest remembered pause plus the slack, and so is never below that pause. A run is judged
-by the options as they were parsed, and by the history that was read. Parsing, masking, and finding
-and reading the right file are only tested.
+**Allowances.** A template with too little history gets exactly its rule's time, or else the default. A
+learned allowance is twice its longest remembered pause plus the slack, or its rule's time if that's
+more, and so is never below that pause or that time. A run is judged by the options and rules as they
+were parsed, and by the history that was read. Parsing, masking, matching, finding a step's time, and
+finding and reading the right file are only tested.
 
 **Stopping.** There's always a last line, or the start. The command is only stopped once its silence
 is past the allowance of every last line, and never under `--learn`. Otherwise the silence is checked
@@ -77,17 +107,24 @@ between any two looks at the output, and if it's overdue, a stop begins, a repor
 code is 124, or 125 if output was lost. Which lines are the last, the report's words, and that a stop
 runs to its end and reaches every process are only tested.
 
-**Time.** Any output that's read ends a silence. The silence that stops a command is never longer than
-the clock has advanced since the start, or since the beginning of any look that found output. A gap
-between two looks counts in full up to 0.3 s, and no further. That a suspension or a slow reader shows
-up as such a gap is only tested.
+**Time.** The silence that stops a command is never longer than the clock has advanced since the start.
+With no noise rule, any output that's read ends a silence, and the same holds since the beginning of
+any look that found output. A gap between two looks counts in full up to 0.3 s, and no further, though a
+stop leaves out the wait for a reader to take noise. Measuring that wait, and that a suspension or a
+slow reader shows up as such a gap, are only tested.
+
+**Noise.** A piece of output that's read as noise never shortens a silence, and any other piece ends
+it. Noise leaves the silence, the last lines and the lesson as they were, or as they are in the copy
+that lull kept without that line's earlier pieces. That the copy follows the other stream rightly, when
+a stop goes by such a copy, and that noise is stopped however it's cut up are only tested.
 
 **Learning.** A lesson is only saved if the command exited with 0, no output was lost, lull read no
 interrupting signal, and no gap between looks was over 1.25 s. The lesson has, for each template, a
-pause at least as long as any that was counted after it. Saving it adds each pause to that template's
-latest 49, leaves the other templates as they were, and never replaces a damaged file. Past 10,000
-templates, NOTES.md's exceptions apply, and no others. That a good run is saved, that signals get to
-lull, and that the file survives crashes and runs at the same time are only tested.
+pause at least as long as any that was counted after it, unless that hung on an unfinished line which
+could still prove to be noise. Saving it adds each pause to that template's latest 49, leaves the other
+templates as they were, and never replaces a damaged file. Past 10,000 templates, NOTES.md's exceptions
+apply, and no others. That a good run is saved, that signals get to lull, and that the file survives
+crashes and runs at the same time are only tested.
 
 **Output.** Unless a loss is reported, what lull writes to standard output during a run is exactly what
 it read from the command for that stream, in order. The same is proved of standard error for each
@@ -100,10 +137,10 @@ that takes over from lull.
 and only to processes that were found to be the command's and to hold that terminal. Finding them, and
 that each of them gets it just once, are only tested.
 
-**The exit code.** Whatever is wrong with the history, lull tries to start the command. If that exits
-by itself and no output was lost, lull exits with its code. The codes for a command that's killed or
-can't be started are only tested. So are running a script with no `#!` line, and that your arguments
-and signals reach the command.
+**The exit code.** Rules that can't be read or parsed give 125. Otherwise, whatever is wrong with the
+history, lull tries to start the command. If that exits by itself and no output was lost, lull exits
+with its code. The codes for a command that's killed or can't be started are only tested. So are
+running a script with no `#!` line, and that your arguments and signals reach the command.
 
 The proofs take the system's calls and Stet's libraries as they're documented. They don't show that
 lull never panics or hangs: indexes, overflow and the clock's going forward are checked as it runs.
