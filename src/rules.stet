@@ -63,8 +63,8 @@ fn Rules.first_match(self, shown: Str) -> read Rule? {
 pub fn Rules.may_become_noise(self, line: [u8]) -> Bool {
   claim if result { @has_noise() }
 
-  // The last character may have been cut in two.
-  shown = templates.shown(line)
+  // The last character may have been cut in two, or be split by an escape sequence.
+  shown = templates.shown(line.trim_partial_char())
   start = shown.trim_suffix("\u{fffd}")
   for rule in @list {
     if rule.kind is :noise and rule.may_match(start) { return true }

@@ -108,3 +108,8 @@ test "each start of a noise line may become noise, wherever it's cut" (
   rules = Rules { list: [Rule(:noise, templates.shown(line))] }
   for size in 0..line.size { expect rules.may_become_noise(line[..size]) }
 }
+
+test "a character that's cut after a stray ESC doesn't complete an earlier one" {
+  line = concat([[0xf0, 0x90, 0x80], "\u{1b}等"])
+  expect parse("noise \u{fffd}等").may_become_noise(line[..line.size - 1])
+}
