@@ -108,10 +108,10 @@ code is 124, or 125 if output was lost. Which lines are the last, the report's w
 runs to its end and reaches every process are only tested.
 
 **Time.** The silence that stops a command is never longer than the clock has advanced since the start.
-With no noise rule, any output that's read ends a silence, and the same holds since the beginning of
-any look that found output. A gap between two looks counts in full up to 0.3 s, and no further, though a
-stop leaves out the wait for a reader to take noise. Measuring that wait, and that a suspension or a
-slow reader shows up as such a gap, are only tested.
+With no noise rule, any output that's read ends a silence, which is then no longer than the time since
+that look began. A gap between two looks counts in full up to 0.3 s, and no further, though a stop
+leaves out the wait for a reader to take noise. Measuring that wait, and that a suspension or a slow
+reader shows up as such a gap, are only tested.
 
 **Noise.** A piece of output that's read as noise never shortens a silence, and any other piece ends
 it. Noise leaves the silence, the last lines and the lesson as they were, or as they are in the copy
