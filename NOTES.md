@@ -1,11 +1,10 @@
 # Notes
 
 ## Open questions
-1. Should a flood of noise into a slow reader be stopped on time? Rules 6 and 10 clash there, since a
-   healthy command that's waiting for its reader looks the same as one that's stuck. Rule 6 wins: the
-   stop comes late, by the time that lull spent waiting.
-2. Should an unfinished line always count as what it matches so far? Noise that's always read up to
-   the middle of a line would then never be stopped. Rule 10 wins, in the one case given under Rules.
+1. Should `--ceiling` cut below a remembered pause, or below an `allow` rule's time? Its ticket lowers
+   every learned allowance to the ceiling, but SPEC.md and rule 1 forbid the first, and rule 11 the
+   second. They win: with a remembered pause of 10m, `--ceiling 5m` gives 10m. That leaves no margin,
+   so a run that's slower than all the remembered ones is stopped.
 
 ## Rules that must always hold
 1. Once a kind of line has been learned, my command is never stopped after it for a pause that's no
@@ -24,9 +23,10 @@
 9. Lines whose first 512 bytes differ in unquoted Chinese or Japanese words never share a template, and
    lines that differ only in their numbers do, unless one of my rules matches them.
 10. Noise never keeps my command alive, however fast it comes, and the pause that a good run teaches
-    includes the time spent in noise.
+    includes the time spent in noise. A flood into a slow reader may be stopped late, as rule 6 needs.
 11. No rule makes a learned allowance shorter than a remembered pause, and I'm never stopped within the
     time that I allowed for the last line.
+12. A ceiling never makes an allowance longer than it would be without one.
 
 ## Other rules
 Lines and pauses
@@ -59,6 +59,13 @@ Rules
   rest is taken to be a wait for my reader.
 - Lines with over a quarter of a second of noise between them, apart from such waits, are never both the
   last line.
+
+The ceiling
+- `--ceiling` lowers a learned allowance to the largest of the ceiling, its longest remembered pause and
+  its `allow` rule's time. It's only for that run, and has no say in which history is used.
+- Only an allowance that was longer and now equals the ceiling is marked `(ceiling)`, even if that's its
+  rule's time too. One that stays above the ceiling is marked as learned, or `(rule)` at its rule's time.
+- A bad or zero ceiling gives 125 under `--show` and `--forget` too.
 
 Learning
 - A run teaches nothing if lull got SIGINT, SIGQUIT, SIGTERM or SIGHUP, or couldn't write all the
