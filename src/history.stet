@@ -20,6 +20,8 @@ pub data Policy {
   min_runs: RunCount,
   // What a learned allowance has on top of twice the longest pause.
   slack: Pause,
+  // What a longer learned allowance is lowered to, as far as its remembered pauses let it be.
+  ceiling: Duration? = none,
   rules: Rules = Rules {},
 }
 
@@ -99,19 +101,42 @@ pub fn History.allowance(self, template: Str, policy: Policy) -> Duration {
   // No history takes away from the time that the user allowed.
   claim if policy.rules.time_for(template) is some(time) { time <= result }
 
-  // A learned allowance is never below a remembered pause, and is no more lenient than it says.
-  claim if @templates.get(template) is some(record) and record.pauses.size >= policy.min_runs {
-    (every pause in record.pauses { pause <= result and pause * 2 + policy.slack <= result })
-      and (policy.rules.time_for(template) == result
-        or any pause in record.pauses { result == pause * 2 + policy.slack })
+  // A learned allowance is never below a remembered pause, whatever the ceiling.
+  claim if @has_enough(template, policy) {
+    every pause in @templates[template].pauses { pause <= result }
+  }
+
+  // It's at least twice each pause plus the slack, unless that's past the ceiling.
+  claim if @has_enough(template, policy) {
+    every pause in @templates[template].pauses {
+      pause * 2 + policy.slack <= result or (policy.ceiling is some(ceiling) and ceiling <= result)
+    }
+  }
+
+  // It's never more than that or its rule's time, so a ceiling never makes it longer.
+  claim if @has_enough(template, policy) {
+    policy.rules.time_for(template) == result
+      or any pause in @templates[template].pauses { result <= pause * 2 + policy.slack }
+  }
+
+  // Only a remembered pause or its rule's time keeps it above the ceiling.
+  claim if @has_enough(template, policy) and policy.ceiling is some(ceiling) and result > ceiling {
+    policy.rules.time_for(template) == result
+      or any pause in @templates[template].pauses { result == pause }
   }
 
   pauses = @pauses_after(template)
   allowed = policy.rules.time_for(template)
   if pauses.size < policy.min_runs { return allowed else policy.default }
   longest = pauses.max() else panic("min_runs is at least 1")
-  learned = longest * 2 + policy.slack
+  var learned = longest * 2 + policy.slack
+  if policy.ceiling is some(ceiling) { learned = min(learned, max(ceiling, longest)) }
   if allowed is some(time) { max(time, learned) } else { learned }
+}
+
+// Whether the template has been in enough runs to have a learned allowance.
+spec fn History.has_enough(self, template: Str, policy: Policy) -> Bool {
+  @templates.get(template) is some(record) and record.pauses.size >= policy.min_runs
 }
 
 // Adds what a successful run has taught.

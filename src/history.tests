@@ -30,6 +30,15 @@ test "a learned allowance may be above the default" {
   expect history.allowance("link", policy) == 2h + 5s
 }
 
+test "a ceiling lowers a learned allowance, but not below a remembered pause" {
+  (ceiling, expected) =
+    each((1h, 20m + 5s), (20m + 5s, 20m + 5s), (12m, 12m), (10m, 10m), (5m, 10m), (1ms, 10m))
+
+  var history = History.new()
+  for pause in [1m, 10m, 2m] { history.learn_run([("link", pause)]) }
+  expect history.allowance("link", Policy { ..policy, ceiling }) == expected
+}
+
 test "a pause is remembered for 50 runs that have its template" {
   var history = History.new()
   history.learn_run([("check", 1m), ("link", 9m)])
@@ -70,7 +79,7 @@ test "endless new templates don't fill memory, or crowd out the steps that matte
 
 type Kind = check | compile | link
 
-test "matches a simple model" (runs: List<List<(Kind, u16)>>, kind: Kind) {
+test "matches a simple model" (runs: List<List<(Kind, u16)>>, kind: Kind, ceiling_ms: u16) {
   var history = History.new(), runs_with_kind = 0, longest = 0
   for run in runs.first_items(50) {
     history.learn_run(run.map(((line, ms)) => (line.name[..], Pause(Duration.from_ms(ms)))))
@@ -82,4 +91,15 @@ test "matches a simple model" (runs: List<List<(Kind, u16)>>, kind: Kind) {
 
   expected_ms = if runs_with_kind < 3 { 600_000 } else { 2 * longest + 5000 }
   expect history.allowance(kind.name, policy).ms() == expected_ms
+
+  lowered_ms = if runs_with_kind < 3 or expected_ms <= ceiling_ms {
+    expected_ms
+  } else if ceiling_ms < longest {
+    longest
+  } else {
+    Int(ceiling_ms)
+  }
+
+  capped = Policy { ..policy, ceiling: Duration.from_ms(ceiling_ms) }
+  expect history.allowance(kind.name, capped).ms() == lowered_ms
 }

@@ -58,6 +58,7 @@ data Options {
   default: Allowance = 15m,  // the silence allowed after a line with too little history
   min_runs: RunCount = 3,  // how many good runs a kind of line needs, to be learned
   slack: Pause = 5s,  // a learned allowance is twice the longest pause, plus this
+  ceiling: Allowance?,  // lower a learned allowance to this, but not below its longest pause
   grace: Pause = 5s,  // the time between SIGTERM and SIGKILL
   learn: Bool,  // never stop this run, so that its pauses can be learned
   pty: Bool,  // give the command a terminal for its output, so that it doesn't buffer it
@@ -73,6 +74,7 @@ data Options {
 Options is cli.Cli {
   default as "-d --default TIME",
   slack as "--slack TIME",
+  ceiling as "--ceiling TIME",
   grace as "--grace TIME",
   rules as "--rules FILE",
   name as "-n --name NAME",
@@ -136,6 +138,7 @@ fn dispatch(options: Options, given: Rules) -> u8 {
       and run_watch.policy.default == options.default
       and run_watch.policy.min_runs == options.min_runs
       and run_watch.policy.slack == options.slack
+      and run_watch.policy.ceiling == options.ceiling
       and run_watch.policy.rules == given
       and run_watch.longest_silence() == 0s
       and every store.load(_) returned known { identical(run_watch.history, known) }
@@ -149,6 +152,7 @@ fn dispatch(options: Options, given: Rules) -> u8 {
     default: options.default,
     min_runs: options.min_runs,
     slack: options.slack,
+    ceiling: options.ceiling,
     rules: given,
   }
 

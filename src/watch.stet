@@ -255,10 +255,12 @@ pub fn Watch.is_overdue(self) -> Bool {
     }
   }
 
-  // Nor is one that's within its rule's time, or with no such rule, both the default and the slack.
+  // Nor is one that's within its rule's time, or with no such rule, within the default, the slack
+  // and any ceiling.
+  spec least_learned = min(@policy.slack, @policy.ceiling else @policy.slack)
   claim every line in last_lines {
     if result {
-      silence > (@policy.rules.time_for(line.template) else min(@policy.default, @policy.slack))
+      silence > (@policy.rules.time_for(line.template) else min(@policy.default, least_learned))
     }
   }
 

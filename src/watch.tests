@@ -13,8 +13,13 @@ fn Watch.sit_through(edit self, time: Pause) {
 
 fn Watch.allowance(self) -> Duration { @timeline.allowance(@history, @policy) }
 
-fn play(events: [Event], known: History = History.new(), given: Str = "") -> Watch {
-  var watch = Watch.new(known, Policy { ..policy, rules: rules.parse(given) })
+fn play(
+  events: [Event],
+  known: History = History.new(),
+  given: Str = "",
+  ceiling: Duration? = none,
+) -> Watch {
+  var watch = Watch.new(known, Policy { ..policy, ceiling, rules: rules.parse(given) })
   for event in events {
     match event {
       :out(text) => watch.hear(:output, text)
@@ -101,7 +106,10 @@ test "a run that repeats a remembered one is never overdue" (steps: List<(Bool, 
   }
 
   known = taught_by(events)
-  for done in 0..=events.size { expect not play(events[..done], known).is_overdue() }
+  ceiling: Duration? = each(none, 1ms)
+  for done in 0..=events.size {
+    expect not play(events[..done], known, ceiling: ceiling).is_overdue()
+  }
 }
 
 // These make short lines, blank ones and unfinished ones, with gaps on both sides of the 50 ms in
