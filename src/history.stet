@@ -25,6 +25,9 @@ pub data Policy {
   rules: Rules = Rules {},
 }
 
+// What a longest pause earns, before any ceiling.
+fn Policy.with_margin(self, pause: Pause) -> Duration { pause * 2 + @slack }
+
 // What one run has to teach: the longest pause that followed each template. Keeping only the
 // longest stops a thousand quick lines from pushing out the one slow line of their kind.
 pub type Lesson { pub readonly longest: Map<Text, Pause> = Map() }
@@ -129,9 +132,23 @@ pub fn History.allowance(self, template: Str, policy: Policy) -> Duration {
   allowed = policy.rules.time_for(template)
   if pauses.size < policy.min_runs { return allowed else policy.default }
   longest = pauses.max() else panic("min_runs is at least 1")
-  var learned = longest * 2 + policy.slack
+  var learned = policy.with_margin(longest)
   if policy.ceiling is some(ceiling) { learned = min(learned, max(ceiling, longest)) }
   if allowed is some(time) { max(time, learned) } else { learned }
+}
+
+// Whether the template's allowance is the ceiling, and would be longer without one.
+pub fn History.is_lowered_to_ceiling(self, template: Str, policy: Policy) -> Bool {
+  spec allowance = @allowance(template, policy)
+  spec unlimited = @allowance(template, Policy { ..policy, ceiling: none })
+
+  claim result == (policy.ceiling == allowance and allowance < unlimited)
+
+  ceiling = policy.ceiling else return false
+  pauses = @pauses_after(template)
+  pauses.size >= policy.min_runs
+    and pauses.any(pause => policy.with_margin(pause) > ceiling)
+    and @allowance(template, policy) == ceiling
 }
 
 // Whether the template has been in enough runs to have a learned allowance.

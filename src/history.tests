@@ -103,3 +103,10 @@ test "matches a simple model" (runs: List<List<(Kind, u16)>>, kind: Kind, ceilin
   capped = Policy { ..policy, ceiling: Duration.from_ms(ceiling_ms) }
   expect history.allowance(kind.name, capped).ms() == lowered_ms
 }
+
+test "an allowance that's the ceiling anyway hasn't been lowered" {
+  var history = History.new()
+  for _ in 0..3 { history.learn_run([("check", 1s)]) }
+  expect not history.is_lowered_to_ceiling("check", Policy { ..policy, ceiling: 7s })
+  expect history.is_lowered_to_ceiling("check", Policy { ..policy, ceiling: 7s - 1us })
+}

@@ -593,7 +593,10 @@ test "a ceiling is only for its own run, and shares the history" {
 
     hung = link(6s, "--slack 30s --ceiling 2s")
     expect hung.exit_code == 124 and hung.stdout == "linking\n"
-    expect hung.stderr.contains("after 2s of silence")
+    expect hung.stderr.contains("after 2s of silence") and hung.stderr.contains("2s (ceiling)")
+    expect run_command("-n build --min-runs 1 --slack 30s --ceiling 2s --show x").stdout
+      .lines()
+      .any(line => line.starts_with("2s (ceiling)") and line.ends_with("linking"))
     expect link(3s, "--slack 30s", code: 3)
       == CommandResult { exit_code: 3, stdout: "linking\ndone\n" }
 
@@ -643,5 +646,60 @@ test "a bad ceiling gives 125, and nothing is run or erased" {
 
     expect Exec.calls.size == 3 and has_learned()
     expect run_command("--help").stdout.contains("--ceiling TIME")
+  })
+}
+
+test "a hang in a ten-minute link is stopped at a ceiling of twelve, and the report says so" {
+  with_lull(() => {
+    expect link(10m).exit_code == 0
+    expect link(1h, "--ceiling 12m") == CommandResult {
+      exit_code: 124,
+      stdout: "linking\n",
+      stderr: """
+        lull: stopped the command after 12m00s of silence
+          last line:    linking
+          usual pauses: 10m00s, in 1 good run
+          allowance:    12m00s (ceiling)
+
+        """,
+    }
+  })
+}
+
+test "--show marks just the allowances that were lowered to the ceiling" {
+  with_lull(() => {
+    write_file("rules", "allow 9s less\nallow 20s same\nallow 20s idle\nallow 25s more")
+    var steps = List<ScriptStep>()
+    for (line, pause) in [
+      ("quick", 1s),
+      ("lowered", 10s),
+      ("slow", 30s),
+      ("less", 10s),
+      ("same", 10s),
+      ("idle", 1s),
+      ("more", 15s),
+    ] {
+      steps.append([:stdout("{line}\n"), :sleep(pause)])
+    }
+
+    expect run_build(steps, "--rules rules --learn").exit_code == 0
+    expect run_command("--rules rules --min-runs 1 --ceiling 20s --show build").stdout == """
+      ALLOWANCE      USUAL PAUSES        AFTER
+      5s             2ms, in 1 good run  (the start)
+      7s             1s, in 1 good run   quick
+      20s (ceiling)  10s, in 1 good run  lowered
+      30s            30s, in 1 good run  slow
+      20s (ceiling)  10s, in 1 good run  rule: less
+      20s (ceiling)  10s, in 1 good run  rule: same
+      20s (rule)     1s, in 1 good run   rule: idle
+      25s (rule)     15s, in 1 good run  rule: more
+
+      """
+
+    // With too little history nothing is lowered, even if the default is the ceiling.
+    for ceiling in ["1s", "20s"] {
+      expect run_command("--rules rules -d 20s --ceiling {ceiling} --show build")
+        == run_command("--rules rules -d 20s --show build")
+    }
   })
 }

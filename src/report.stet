@@ -18,7 +18,9 @@ pub fn stall(run: Watch) -> Text {
 fn about_line(run: Watch, line: Line) -> List<Text> {
   pauses = run.history.pauses_after(line.template)
   allowance = run.history.allowance(line.template, run.policy)
-  source = if run.policy.rules.time_for(line.template) == allowance {
+  source = if run.history.is_lowered_to_ceiling(line.template, run.policy) {
+    "ceiling"
+  } else if run.policy.rules.time_for(line.template) == allowance {
     "rule"
   } else if pauses.size >= run.policy.min_runs {
     "learned"
@@ -42,7 +44,9 @@ pub fn overview(known: History, policy: Policy) -> Text {
   var rows: List<List<Text>> = [["ALLOWANCE", "USUAL PAUSES", "AFTER"]]
   for template, record in known.templates {
     allowance = known.allowance(template, policy)
-    mark = if policy.rules.time_for(template) == allowance {
+    mark = if known.is_lowered_to_ceiling(template, policy) {
+      " (ceiling)"
+    } else if policy.rules.time_for(template) == allowance {
       " (rule)"
     } else if record.pauses.size >= policy.min_runs {
       ""
