@@ -24,6 +24,12 @@ for run in "${runs[@]}"; do wait "$run"; done
 [ "$(CHECKING=5 LINKING=0 code_of "$PROGRAM" -d 1h --slack 2s sh build)" = 124 ]
 grep -q 'last line: *checking /tmp/work' err
 grep -q 'usual pauses: .* in 4 good runs' err
+
+# A ceiling cuts a generous slack short, but not below the five seconds that linking is known to take.
+[ "$(CHECKING=30 LINKING=0 code_of "$PROGRAM" --slack 1h --ceiling 2s sh build)" = 124 ]
+grep -q 'allowance: .* (ceiling)' err
+[ "$(CHECKING=0 LINKING=3 code_of "$PROGRAM" --slack 1h --ceiling 2s sh build)" = 0 ]
+
 [ "$(stat -c %a state/lull/*)" = 600 ]
 
 # Two million lines that all have different templates, and one line of 200 MB.
