@@ -42,6 +42,7 @@ When an allowance runs out, the command and everything that it started get SIGTE
 | `-d`, `--default 15m` | The allowance of a template with too little history |
 | `--min-runs 3` | How many successful runs a template needs |
 | `--slack 5s` | What's added to twice the longest pause |
+| `--ceiling TIME` | Lowers any longer learned allowance to this time, as below |
 | `--grace 5s` | The time between SIGTERM and SIGKILL |
 | `--learn` | Never stops this run. Use it when a step has become slower for a good reason |
 | `--pty` | Gives the command a terminal for its output. Use it if lines come late and in bursts, as Python's do in a pipe. It isn't for pagers or full-screen programs |
@@ -55,6 +56,19 @@ command can't be run, and 127 if it wasn't found. NOTES.md has the finer rules.
 
 To end a run from elsewhere, send lull SIGTERM. `kill -INT` isn't forwarded while lull and the command
 are in a terminal's foreground, since lull can't tell it from Ctrl-C.
+
+## A ceiling
+Doubling is wasteful for a long pause: a ten-minute link is allowed over twenty. With `--ceiling 12m`, a
+learned allowance that would be longer is lowered to twelve minutes. A report marks it, and so does
+`--show` with the same option:
+
+      allowance:    12m00s (ceiling)
+
+The ceiling isn't saved, and runs with and without it share one history. A line with too little history
+still gets the default or its rule's time, even above the ceiling.
+
+An allowance is never lowered below its longest remembered pause, or its `allow` rule's time. So
+`--ceiling 5m` leaves that link its ten minutes, with no margin. Choose one above your slowest step.
 
 ## Your own rules
 If lull misreads a command, put rules in a file, and run `lull --rules deploy.rules ./deploy`.
@@ -79,7 +93,8 @@ skipped. A mistake in it gives 125, and nothing is run or erased.
 Each list of rules has its own history, so give `--show` and `--forget` the same `--rules`. Only the
 patterns, their order and which of them are noise count, so you can change a time, or `step` to `allow`,
 and keep what was learned. `--show` lists a step as `rule: PATTERN`. There and in a report, an allowance
-that equals its rule's time is marked `(rule)`. A report also shows the silence's latest noise.
+that equals its rule's time is marked `(rule)`, unless it was lowered to the ceiling. A report also
+shows the silence's latest noise.
 
 An unfinished line counts as what it matches so far, and is forgotten if it proves to be noise. A flood
 of noise is stopped late if your reader can't keep up with it, since that wait isn't the command's fault.
@@ -96,10 +111,11 @@ processes whose standard output or error is then that terminal gets one SIGPIPE.
 Each of these holds for every input, and is followed by where its proof stops.
 
 **Allowances.** A template with too little history gets exactly its rule's time, or else the default. A
-learned allowance is twice its longest remembered pause plus the slack, or its rule's time if that's
-more, and so is never below that pause or that time. A run is judged by the options and rules as they
-were parsed, and by the history that was read. Parsing, masking, matching, finding a step's time, and
-finding and reading the right file are only tested.
+learned allowance is twice its longest remembered pause plus the slack, or the ceiling if that's less,
+but is never below that pause or its rule's time. So a ceiling never makes an allowance longer. A run is
+judged by the options and rules as they were parsed, and by the history that was read. Parsing, masking,
+matching, finding a step's time, finding and reading the right file, that a ceiling has no say in which
+file that is, and what `--show` lists are only tested.
 
 **Stopping.** There's always a last line, or the start. The command is only stopped once its silence
 is past the allowance of every last line, and never under `--learn`. Otherwise the silence is checked
