@@ -108,55 +108,59 @@ processes whose standard output or error is then that terminal gets one SIGPIPE.
   write errors. So does one that lull may not look into, as under sudo.
 
 ## What's proved
-Each of these holds for every input, and is followed by where its proof stops.
+Each of these holds for every input, and is followed by where its proof stops. All of them start from
+the options, rules, history and lines as lull has read them. Parsing, finding and reading the right
+history, splitting output into lines, masking, and finding a line's rule and its time are only tested.
 
 **Allowances.** A template with too little history gets exactly its rule's time, or else the default. A
 learned allowance is twice its longest remembered pause plus the slack, or the ceiling if that's less,
-but is never below that pause or its rule's time. So a ceiling never makes an allowance longer. A run is
-judged by the options and rules as they were parsed, and by the history that was read. Parsing, masking,
-matching, finding a step's time, finding and reading the right file, that a ceiling has no say in which
-file that is, and what `--show` lists are only tested.
+but is never below that pause or its rule's time. So a ceiling never makes an allowance longer. That
+runs with and without a ceiling share a history, and what `--show` lists, are only tested.
 
-**Stopping.** There's always a last line, or the start. The command is only stopped once its silence
-is past the allowance of every last line, and never under `--learn`. Otherwise the silence is checked
-between any two looks at the output, and if it's overdue, a stop begins, a report is made and the exit
-code is 124, or 125 if output was lost. Which lines are the last, the report's words, and that a stop
-runs to its end and reaches every process are only tested.
+**Stopping.** The command is only stopped once its silence is past its last line's allowance, or the
+start's if there's no line yet. If two lines tie for last, it has to be past both. Under `--learn` it's
+never stopped. Otherwise lull checks the silence between any two looks at the output. If it's overdue,
+a stop begins, and the exit code is 124, though it may be 125 if writing the output failed. Which lines
+are the last, printing the report, and that a stop runs to its end and reaches every process are only
+tested.
 
-**Time.** The silence that stops a command is never longer than the clock has advanced since the start.
-With no noise rule, any output that's read ends a silence, which is then no longer than the time since
-that look began. A gap between two looks counts in full up to 0.3 s, and no further, though a stop
-leaves out the wait for a reader to take noise. Measuring that wait, and that a suspension or a slow
-reader shows up as such a gap, are only tested.
+**Time.** lull never counts more silence than the time that has passed. With no noise rule, any output
+that it reads starts the count again. The time between two looks at the output counts in full up to
+0.3 s, and no further. How much of a suspension or of a wait for your reader is left out is only tested.
+Some of that wait does count, so a lot of noise into a slow reader can get a healthy command stopped
+(bug 2 in REVIEWS.md).
 
-**Noise.** A piece of output that's read as noise never shortens a silence, and any other piece ends
-it. Noise leaves the silence, the last lines and the lesson as they were, or as they are in the copy
-that lull kept without that line's earlier pieces. That the copy follows the other stream rightly, when
-a stop goes by such a copy, and that noise is stopped however it's cut up are only tested.
+**Noise.** When lull takes a piece of output for noise, the silence runs on, and the last lines and the
+run's pauses stay as they were. When it takes one for real output, the silence ends. That every piece
+is checked against your rules, and that noise is stopped however it's cut up, are only tested. Taking
+back an unfinished line that proves to be noise never shortens the silence. That this keeps what the
+other stream wrote meanwhile, and when such a line puts off a stop, are only tested.
 
-**Learning.** A lesson is only saved if the command exited with 0, no output was lost, lull read no
-interrupting signal, and no gap between looks was over 1.25 s. The lesson has, for each template, a
-pause at least as long as any that was counted after it, unless that hung on an unfinished line which
-could still prove to be noise. Saving it adds each pause to that template's latest 49, leaves the other
-templates as they were, and never replaces a damaged file. Past 10,000 templates, NOTES.md's exceptions
-apply, and no others. That a good run is saved, that signals get to lull, and that the file survives
-crashes and runs at the same time are only tested.
+**Learning.** A run is only learned from if the command exited with 0, no output was lost, lull saw no
+interrupting signal, and it never went over 1.25 s between looks. For each template, the run teaches a
+pause at least as long as any that lull counted after it, leaving aside those that depend on an
+unfinished line which could still prove to be noise. A slow reader can make the counted pause much
+shorter than the real one (bug 1 in REVIEWS.md). Saving adds each pause to that template's latest 49,
+leaves the other templates as they were, and never replaces a file that it can't read as a history.
+Past 10,000 templates, NOTES.md's exceptions apply, and no others. That a good run is saved, that
+signals get to lull, and that the file survives crashes and runs at the same time are only tested.
 
-**Output.** Unless a loss is reported, what lull writes to standard output during a run is exactly what
-it read from the command for that stream, in order. The same is proved of standard error for each
-round of reading, and lull's own messages go there too. A loss never ends in exit code 0, unless
-standard output's reader just left. That lull reads all that the command wrote, and waits for a slow
-reader, is only tested. So are how the pipes are set up, that `--pty` changes no bytes, and the `cat`
-that takes over from lull.
+**Output.** What lull writes to standard output during a run is exactly what it read from the command
+for that stream, in order, or else it counts the output as lost. Lost output never ends in exit code 0,
+unless standard output's reader just left. For standard error, where lull's own messages go too, the
+bytes are proved to match for each round of reading, and not for the whole run. That lull reads all
+that the command wrote, and waits for a slow reader, is only tested. So are how the pipes are set up,
+that `--pty` changes no bytes, and the output of processes that outlive the command.
 
 **SIGPIPE.** The signal for a terminal's holders is only sent when standard output couldn't be written,
 and only to processes that were found to be the command's and to hold that terminal. Finding them, and
 that each of them gets it just once, are only tested.
 
 **The exit code.** Rules that can't be read or parsed give 125. Otherwise, whatever is wrong with the
-history, lull tries to start the command. If that exits by itself and no output was lost, lull exits
-with its code. The codes for a command that's killed or can't be started are only tested. So are
-running a script with no `#!` line, and that your arguments and signals reach the command.
+history, lull tries to start the command. If lull finds that it exited by itself, and no output was
+lost, lull exits with its code. Telling that from a command that was killed, and the codes for one
+that's killed or can't be started, are only tested. So are running a script with no `#!` line, and that
+your arguments and signals reach the command.
 
 The proofs take the system's calls and Stet's libraries as they're documented. They don't show that
 lull never panics or hangs: indexes, overflow and the clock's going forward are checked as it runs.
