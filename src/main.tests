@@ -703,3 +703,22 @@ test "--show marks just the allowances that were lowered to the ceiling" {
     }
   })
 }
+
+test "a slow step keeps its allowance when its counter's padding changes" {
+  with_lull(() => {
+    options = "-n build --min-runs 1 --slack 1s"
+    for counter in ["[10/12]", "[ 9/12]"] {
+      steps: List<ScriptStep> = [
+        :stdout("[ 1/12] cc a.c\n{counter} cc big.c\n"),
+        :sleep(2s),
+        :stdout("[100%] Built (10)\n"),
+      ]
+
+      expect run_build(steps, options).exit_code == 0
+    }
+
+    hung = run_build([:stdout("[ 98%] Built (9 )\n"), :sleep(4s), :stdout("late\n")], options)
+    expect hung.exit_code == 124 and hung.stdout == "[ 98%] Built (9 )\n"
+    expect hung.stderr.contains("(learned)")
+  })
+}
