@@ -1,3 +1,5 @@
+import random
+
 test "the changing parts of a line are masked" {
   expect template_of("[ 42%] Building C object src/CMakeFiles/a.c.o") == "[ *%] Building C object *"
   expect template_of("   Compiling serde v1.0.219 (/home/ann/serde)") == "Compiling serde * (*)"
@@ -123,6 +125,28 @@ test "a number in Chinese or Japanese never changes the template" (
   start = "{char_of(code)}{text_of(before)}"
   end = "{text_of(after)}{char_of(code)}"
   expect template_of("{start}{a}{end}") == template_of("{start}{b}{end}")
+}
+
+// Each of ASCII's marks that's never masked, and some punctuation and characters from beyond it.
+const neighbors = "!#$%&()+,-.:;<=>?@[\\]^\{|}~（）：，％«»·。「第個をカ"
+
+test "padding between a number and punctuation, Chinese or Japanese never changes the template" (
+  seed: Int,
+) {
+  var rng = random.new(seed)
+  for _ in 0..20 {
+    var padded = "step (", tight = "step ("
+    for numbers_left in reverse 0..=rng.below(4) {
+      // Between two numbers, even a mark that's masked with them can be padded.
+      marks =
+        (if numbers_left > 0 and rng.below(2) == 0 { "/*…│-." } else { neighbors }).char_list()
+      mark = marks[rng.below(marks.size)]
+      padded.add("{" ".repeat(rng.below(3))}{rng.below(100)}{" ".repeat(rng.below(3))}{mark}")
+      tight.add("{rng.below(1000)}{mark}")
+    }
+
+    expect template_of("{padded}] done") == template_of("{tight}] done")
+  }
 }
 
 test "progress looks the same however far it has got" {
