@@ -5,6 +5,10 @@
    every learned allowance to the ceiling, but SPEC.md and rule 1 forbid the first, and rule 11 the
    second. They win: with a remembered pause of 10m, `--ceiling 5m` gives 10m. That leaves no margin,
    so a run that's slower than all the remembered ones is stopped.
+2. Should a space between two masked parts tell lines apart? Punctuation such as `/`, `*` or `…` is
+   itself masked, so a saved history can't tell `step 9 /12` from `step 9 12`. Making the first like
+   `step 10/12` would also make `cc a.o b.o` like `cc a.c`. So they're only alike where the masks are
+   closed in at both ends, as in `[9 /12]`.
 
 ## Rules that must always hold
 1. Once a kind of line has been learned, my command is never stopped after it for a pause that's no
@@ -21,12 +25,14 @@
 8. When my reader leaves, a command that keeps writing gets SIGPIPE, with or without `--pty`, and a
    process that isn't the command's never gets it from lull.
 9. Lines whose first 512 bytes differ in unquoted Chinese or Japanese words never share a template, and
-   lines that differ only in their numbers do, unless one of my rules matches them.
+   lines that differ only in their numbers and those numbers' padding do, within README.md's limit,
+   unless one of my rules matches them.
 10. Noise never keeps my command alive, however fast it comes, and the pause that a good run teaches
     includes the time spent in noise. A flood into a slow reader may be stopped late, as rule 6 needs.
 11. No rule makes a learned allowance shorter than a remembered pause, and I'm never stopped within the
     time that I allowed for the last line.
 12. A ceiling never makes an allowance longer than it would be without one.
+13. A history from an earlier version of lull loses no line's longest remembered pause.
 
 ## Other rules
 Lines and pauses
@@ -38,6 +44,8 @@ Lines and pauses
   by a digit moves the cut at 512 bytes, which can change a longer line's template.
 - Only U+3000 to U+9FFF count as Chinese or Japanese. Half-width katakana and the rare characters
   outside that range are masked with a number that they touch, as other letters are.
+- Punctuation beyond ASCII and that range, such as the full-width `：`, is masked with a masked part
+  that it's beside, even across spaces.
 - If the two streams' latest lines came within 50 ms, both are the last line. The pause is remembered
   for both, the larger allowance applies, and the report shows both. Time that lull spends passing
   output on isn't part of the 50 ms, since it can't tell in which order lines came meanwhile.
@@ -81,6 +89,8 @@ Learning
 - If a history can't be found, read or saved, lull says so, and the command runs and keeps its exit
   code. It can't be found with no home folder and no `--state`, or in a deleted working folder with no
   `--name`. `--show` and `--forget` then exit with 125.
+- Where several of an earlier history's templates become one, their runs are paired off from the latest
+  back, and each keeps the longest of its pauses. Once that's saved, the earlier lull can't read it.
 - A damaged file is left alone until `--forget`. A history has no checksum, so a byte that's changed
   from outside may go unnoticed.
 - A history holds the unmasked words of the output, so only its owner can read it.

@@ -35,6 +35,14 @@ Chinese and Japanese characters (U+3000 to U+9FFF) stay in a template, except wi
 backticks. What stands between them is masked or kept as if spaces surrounded it, so `正在检查第3个文件`
 is `正在检查第*个文件`. The limit is that file names in those scripts aren't fully masked.
 
+Spaces between a masked part and punctuation, Chinese or Japanese are left out, so `[ 98%]` is like
+`[100%]`, and `(9 )` like `(10)`. Several masked parts that are closed in at both ends count as one, so
+`[9 /12]` is like `[10/12]`. The limit is that a number that gains a sign or a comma, or comes to touch a
+word, can still change the template. That covers a word that it's joined to, as in `No. 9` and `No.10`,
+and a masked one, as in `step 9 /12` and `step 10/12`. A history that was saved with those spaces keeps
+what it has learned: templates that become one have the longest pause of any, and as many runs as the
+one with the most.
+
 When an allowance runs out, the command and everything that it started get SIGTERM, and then SIGKILL.
 
 | Option | What it does |

@@ -110,3 +110,27 @@ test "an allowance that's the ceiling anyway hasn't been lowered" {
   expect not history.is_lowered_to_ceiling("check", Policy { ..policy, ceiling: 7s })
   expect history.is_lowered_to_ceiling("check", Policy { ..policy, ceiling: 7s - 1us })
 }
+
+table Padded | template: Str | unpadded: Str {
+  tight      | "[*] cc"      | "[*] cc"
+  left       | "[ *] cc"     | "[*] cc"
+  both       | "[ * ] cc"    | "[*] cc"
+  other      | "cc *"        | "cc *"
+  step       | "\n[ *] cc"   | "\n[ *] cc"
+}
+
+test "templates that become one have the longest pause of any, and the runs of the one with most" (
+  records: List<(Padded, Record)>,
+) {
+  var saved = HistoryV1 {}
+  for (kind, record) in records { saved.templates[kind.template] = record }
+  known = saved.unpadded()
+  for kind in Padded.all {
+    sources = Padded.all
+      .filter(each => each.unpadded == kind.unpadded)
+      .filter_map(each => saved.templates.get(each.template)?.pauses)
+    pauses = known.pauses_after(kind.unpadded)
+    expect pauses.max() == sources.flat_map(each => each).max()
+    expect pauses.size == (sources.map(each => each.size).max() else 0)
+  }
+}

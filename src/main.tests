@@ -1,6 +1,7 @@
 // These tests run the real main on a simulated machine, with scripted commands and simulated time.
 // The scripts in test/ use real processes.
 import bytes
+import codec
 import exec { Script, ScriptStep }
 import tasks
 import server/scenarios {
@@ -720,5 +721,31 @@ test "a slow step keeps its allowance when its counter's padding changes" {
     hung = run_build([:stdout("[ 98%] Built (9 )\n"), :sleep(4s), :stdout("late\n")], options)
     expect hung.exit_code == 124 and hung.stdout == "[ 98%] Built (9 )\n"
     expect hung.stderr.contains("(learned)")
+  })
+}
+
+// The last version saved this. It has three quick runs of "[ *] cc *", one of 8 s after "[*] cc *",
+// and one of 2 s after the step.
+const padded_history =
+  "gpouYmIDaECCw6fR1+kDMQXWAxMDA0lbICpdIGNjICqCw6fR10MAZV8DSFsqXSBjYyAqgsOn0dfq"
+    + "AdkYegABSQpVcCAqIDogKoLDp9HX6gGgix4AAQ=="
+
+test "a history that was saved with its padding keeps what it has learned" {
+  with_lull(() => {
+    step = "step Up * : *"
+    write_file("rules", step)
+    write_file(
+      "state/{store.file_name(:named("ci"), given: rules.parse(step))}",
+      codec.from_base64(padded_history) else panic("it's base64"),
+    )
+
+    options = "--state state --name ci --rules rules"
+    expect run_command("{options} --show build").stdout.lines()[2..] == [
+      "21s               0ms to 8s, typically 0ms, in 3 good runs   [*] cc *",
+      "15m00s (default)  2s, in 1 good run                          rule: Up * : *",
+    ]
+
+    expect run_build([:stdout("[ 9/12] cc big.c\n"), :sleep(8s)], options).exit_code == 0
+    expect run_command("{options} --show build").stdout.contains("in 4 good runs    [*] cc *")
   })
 }

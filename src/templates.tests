@@ -1,9 +1,9 @@
 import random
 
 test "the changing parts of a line are masked" {
-  expect template_of("[ 42%] Building C object src/CMakeFiles/a.c.o") == "[ *%] Building C object *"
-  expect template_of("   Compiling serde v1.0.219 (/home/ann/serde)") == "Compiling serde * (*)"
-  expect template_of("cc -c main.c -o main.o") == "cc -c * -o *"
+  expect template_of("[ 42%] Building C object src/CMakeFiles/a.c.o") == "[*%] Building C object *"
+  expect template_of("   Compiling serde v1.0.219 (/home/ann/serde)") == "Compiling serde *(*)"
+  expect template_of("cc -c main.c -o main.o") == "cc -c *-o *"
   expect template_of("Finished in 12.5s.") == "Finished in *."
   expect template_of("Wed Jan  6 05:44:28 UTC 2027 started") == "* * * *:*:* UTC * started"
   expect template_of("job 123e4567-e89b-12d3-a456-426614174000 is up") == "job * is up"
@@ -86,7 +86,14 @@ test "what's between Chinese or Japanese characters is masked as if spaces surro
     expected.add("{template_of(" {text_of(pieces)} ")}{char_of(code)}")
   }
 
-  expect template_of(line).replace(" ", "") == expected.replace(" ", "")
+  expect outline(template_of(line)) == outline(expected)
+}
+
+// What a template keeps and where it masks, leaving aside its spaces and the length of a row.
+fn outline(template: Str) -> Text {
+  var kept = template.replace(" ", "")
+  while kept.contains("**") { kept = kept.replace("**", "*") }
+  kept
 }
 
 test "no unquoted Chinese or Japanese character is lost, whatever bytes are around it" (
@@ -147,6 +154,16 @@ test "padding between a number and punctuation, Chinese or Japanese never change
 
     expect template_of("{padded}] done") == template_of("{tight}] done")
   }
+}
+
+test "padding is left out, but not the spaces beside a word or in an open row of masks" {
+  expect template_of("[ 98%] Built (9 )") == "[*%] Built (*)"
+  expect template_of("第 9 个，进度： 9%") == template_of("第10个，进度：10%")
+  expect template_of("Linking…  9%") == template_of("Linking…100%")
+  expect template_of("[9 /12] rows 1- 9") == template_of("[10/12] rows 1-10")
+  expect template_of("checking job 4711") == "checking job *"
+  expect template_of("ld a.o b.o: é 1 📦 2 _x") == "ld * *: é * 📦 * _x"
+  expect template_of("[ ok ] 链接 : done") == "[ ok ] 链接 : done"
 }
 
 test "progress looks the same however far it has got" {
