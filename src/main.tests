@@ -749,3 +749,30 @@ test "a history that was saved with its padding keeps what it has learned" {
     expect run_command("{options} --show build").stdout.contains("in 4 good runs    [*] cc *")
   })
 }
+
+// Runs a check whose first try takes this long, and proves to be noise.
+fn check_db(first_try: Duration) -> CommandResult {
+  steps: List<ScriptStep> = [
+    :stdout("start\nChecking db... "),
+    :sleep(first_try),
+    :stdout("not ready\nChecking db... "),
+    :sleep(100ms),
+    :stdout("ready\n"),
+  ]
+
+  write_file("rules", "noise Checking db... not ready\n")
+  run_build(steps, "-n db --min-runs 1 --slack 500ms --rules rules")
+}
+
+test "a pause inside a line of noise gets the allowance of the line before it" {
+  with_lull(() => {
+    for _ in 0..2 {
+      expect check_db(2s)
+        == CommandResult { stdout: "start\nChecking db... not ready\nChecking db... ready\n" }
+    }
+
+    hung = check_db(8s)
+    expect hung.exit_code == 124 and hung.stdout == "start\nChecking db... "
+    expect hung.stderr.contains("after 4.8s of silence\n  last line:    Checking db...\n")
+  })
+}
