@@ -157,6 +157,10 @@ pub fn Timeline.allowance(self, known: History, policy: Policy) -> Duration {
   longest
 }
 
+pub fn Timeline.is_overdue(self, known: History, policy: Policy) -> Bool {
+  @counted_silence() > @allowance(known, policy)
+}
+
 // Whether, this long ago, the silence already had noise in it and was past its allowance.
 pub fn Timeline.was_overdue_in_noise(self, ago: Pause, known: History, policy: Policy) -> Bool {
   then = @silence - ago

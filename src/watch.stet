@@ -248,6 +248,17 @@ pub fn Watch.is_overdue(self) -> Bool {
   claim result or @timeline.counted_silence() <= @timeline.allowance(@history, @policy)
   claim if @without[0] is none and @without[1] is none { @judged().agrees_with(@timeline) }
 
+  // It's overdue however the lines in doubt turn out, unless noise had made it so without them.
+  claim if result {
+    every slot in @without {
+      if slot is some(other) and not other.is_overdue(@history, @policy) {
+        @without[both] is some(neither)
+          and neither.noisy_since is not none
+          and neither.is_overdue(@history, @policy)
+      }
+    }
+  }
+
   // A silence is never overdue if a good run had one as long after this learned kind of line.
   claim every line in last_lines {
     if result and @history.templates.get(line.template) is some(record) {
@@ -264,8 +275,7 @@ pub fn Watch.is_overdue(self) -> Bool {
     }
   }
 
-  judged = @judged()
-  judged.counted_silence() > judged.allowance(@history, @policy)
+  @judged().is_overdue(@history, @policy)
 }
 
 pub fn Watch.finish(take self) -> Lesson {

@@ -131,6 +131,17 @@ table Gap | length: Pause {
 data Write { gap: Gap, stream: Stream, pieces: [Piece; 3], count: PieceCount }
 type PieceCount = Int where 1 <= it <= 3
 
+fn Write.text(self) -> Text { @pieces[..@count].map(piece => piece.text).join("") }
+
+fn draw_write(edit rng: random.Rng) -> Write {
+  Write {
+    gap: Gap.all[rng.below(4)],
+    stream: Stream.all[rng.below(2)],
+    pieces: [Piece.all[rng.below(3)], Piece.all[rng.below(3)], Piece.all[rng.below(4)]],
+    count: 1 + rng.below(3),
+  }
+}
+
 // NOTES.md's rules about lines, from the whole of the output so far, and with none of Watch's code.
 fn model_last_lines(writes: [Write]) -> List<Text> {
   var lines: [Text; 2] = ["", ""], heard = List<(Stream, Text, Duration)>(), now = 0s
@@ -158,7 +169,7 @@ test "the last lines and the silence match a plain model" (writes: List<Write>) 
   for done, write in writes.first_items(40) {
     watch.sit_through(write.gap.length)
     expect watch.timeline.silence == write.gap.length
-    watch.hear(write.stream, write.pieces[..write.count].map(piece => piece.text).join(""))
+    watch.hear(write.stream, write.text())
     expect watch.timeline.last_lines.map(line => copy line.text)
       == model_last_lines(writes[..done + 1]).map(text => copy text.bytes)
   }
@@ -287,22 +298,38 @@ test "the silence, the last lines and the lesson are those of the run without it
 ) {
   var rng = random.new(seed), watch = play([], given: fickle), writes = List<Write>(), now = 0s
   for _ in 0..30 {
-    write = Write {
-      gap: Gap.all[rng.below(4)],
-      stream: Stream.all[rng.below(2)],
-      pieces: [Piece.all[rng.below(3)], Piece.all[rng.below(3)], Piece.all[rng.below(4)]],
-      count: 1 + rng.below(3),
-    }
-
+    write = draw_write(edit rng)
     writes.push(write)
     now += write.gap.length
     watch.sit_through(write.gap.length)
-    watch.hear(write.stream, write.pieces[..write.count].map(piece => piece.text).join(""))
+    watch.hear(write.stream, write.text())
 
     real = model_real_parts(model_parts(writes))
     expect watch.timeline.silence == now - (real.last()?.at else 0s)
     expect watch.timeline.last_lines.map(line => line.text.utf8_lossy()) == model_in_force(real)
     expect watch.finish().longest == model_lesson(real, now)
+  }
+}
+
+// With this ceiling, each allowance is just the longest remembered pause.
+test "a run that repeats a remembered one is never overdue, whatever proves to be noise" (
+  seed: Int,
+) {
+  var rng = random.new(seed)
+  for _ in 0..20 {
+    var writes = List<Write>(), known = History.new()
+    for _ in 0..12 { writes.push(draw_write(edit rng)) }
+    for _ in 0..2 {
+      var watch = play([], known, fickle, ceiling: 1us)
+      for write in writes {
+        watch.sit_through(write.gap.length)
+        expect not watch.is_overdue()
+        watch.hear(write.stream, write.text())
+        expect not watch.is_overdue()
+      }
+
+      known.learn(watch.finish())
+    }
   }
 }
 
