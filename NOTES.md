@@ -33,6 +33,8 @@
     time that I allowed for the last line.
 12. A ceiling never makes an allowance longer than it would be without one.
 13. A history from an earlier version of lull loses no line's longest remembered pause.
+14. A run that repeats a remembered good run's output and pauses is never stopped by a learned allowance
+    because of noise, however its lines are cut up or slowly read.
 
 ## Other rules
 Lines and pauses
@@ -61,6 +63,8 @@ Rules
   during a silence, the report shows the latest noise that had text.
 - An unfinished line counts as what it matches so far. Once that's noise, the silence, the last line and
   what's learned are as if it had never come. If it grows into a real line after all, it counts from then.
+- While it could still become noise, a stop has to be overdue both with it and without it. With such a
+  line on each stream, that goes for all four ways. The report counts those lines.
 - The exception: if a silence had noise in it and was past its allowance before an unfinished line
   began, that line doesn't put off the stop while it could still become noise.
 - Once noise has come in a silence, each round of writing counts toward a stop for at most 10 ms. The

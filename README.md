@@ -104,8 +104,12 @@ and keep what was learned. `--show` lists a step as `rule: PATTERN`. There and i
 that equals its rule's time is marked `(rule)`, unless it was lowered to the ceiling. A report also
 shows the silence's latest noise.
 
-An unfinished line counts as what it matches so far, and is forgotten if it proves to be noise. A flood
-of noise is stopped late if your reader can't keep up with it, since that wait isn't the command's fault.
+An unfinished line counts as what it matches so far, and is forgotten if it proves to be noise. While it
+still could, the command is only stopped once the silence is overdue both with that line and without it.
+The exception is a line that begins when a silence with noise in it is already overdue.
+
+A flood of noise is stopped late if your reader can't keep up with it, since that wait isn't the
+command's fault.
 
 ## When your reader leaves
 In `lull ./poll | head -1`, the command gets SIGPIPE, as it would without lull. Under `--pty`, lull

@@ -773,6 +773,6 @@ test "a pause inside a line of noise gets the allowance of the line before it" {
 
     hung = check_db(8s)
     expect hung.exit_code == 124 and hung.stdout == "start\nChecking db... "
-    expect hung.stderr.contains("after 4.8s of silence\n  last line:    Checking db...\n")
+    expect hung.stderr.contains("after 4.5s of silence\n  last line:    Checking db...\n")
   })
 }

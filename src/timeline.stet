@@ -157,12 +157,22 @@ pub fn Timeline.allowance(self, known: History, policy: Policy) -> Duration {
   longest
 }
 
+// Whether no time has counted yet, or one of the last lines still allows the silence.
+pub spec fn Timeline.is_in_time(self, known: History, policy: Policy) -> Bool {
+  @counted_silence() <= 0s
+    or any line in @last_lines { @counted_silence() <= known.allowance(line.template, policy) }
+}
+
 pub fn Timeline.is_overdue(self, known: History, policy: Policy) -> Bool {
+  claim result == not @is_in_time(known, policy)
+
   @counted_silence() > @allowance(known, policy)
 }
 
 // Whether, this long ago, the silence already had noise in it and was past its allowance.
 pub fn Timeline.was_overdue_in_noise(self, ago: Pause, known: History, policy: Policy) -> Bool {
+  claim if result { @noisy_since is not none and not @is_in_time(known, policy) }
+
   then = @silence - ago
   @noisy_since is some(first) and first <= then and then - @excused > @allowance(known, policy)
 }

@@ -4,6 +4,7 @@
 // An unfinished line counts at once, but it's *in doubt* while it may yet prove to be noise. By
 // then the other stream may have moved on, so it can't simply be undone. Instead the watch also
 // follows the run as it would be without that line, and switches to that timeline if it has to.
+// A stop has to be due in each of them.
 import ./history { History, Lesson, Pause, Policy }
 import ./templates
 import ./timeline { Stream, Timeline }
@@ -185,7 +186,8 @@ fn Watch.follow_line(edit self, stream: Stream, has_ended: Bool) {
     }
     :real(template) if template.is_empty() and @is_after_noise[side] => @hear_noise(stream)
     :real(template) => {
-      is_in_doubt = not has_ended and @policy.rules.may_become_noise(@unfinished[side])
+      can_grow = not has_ended and @unfinished[side].size < max_line_bytes
+      is_in_doubt = can_grow and @policy.rules.may_become_noise(@unfinished[side])
       @hear_real(stream, template, is_in_doubt)
     }
   }
@@ -222,7 +224,7 @@ fn Watch.hear_real(edit self, stream: Stream, take template: Text, is_in_doubt: 
   @timeline.hear(stream, @unfinished[side], template)
 }
 
-// The timeline that a stop and its report go by. Noise may always be read up to the middle of a
+// The timeline that a stop's report goes by. Noise may always be read up to the middle of a
 // line, so one that's in doubt can't rescue a noisy silence that was overdue before it began.
 pub fn Watch.judged(self) -> read Timeline {
   claim result.silence <= @longest_silence()
@@ -239,22 +241,26 @@ pub fn Watch.is_overdue(self) -> Bool {
   spec silence = @judged().counted_silence()
   spec last_lines = @judged().last_lines
 
-  claim result
-    == (silence > 0s
-      and every line in last_lines { silence > @history.allowance(line.template, @policy) })
+  claim if result {
+    silence > 0s
+      and every line in last_lines { silence > @history.allowance(line.template, @policy) }
+  }
 
-  // Lines in doubt never hide a silence that's overdue, and with none there's just the one
-  // timeline.
-  claim result or @timeline.counted_silence() <= @timeline.allowance(@history, @policy)
+  // Lines in doubt never hide a silence that's overdue whatever becomes of them, and with none
+  // there's just the one timeline.
+  claim result
+    or @timeline.is_in_time(@history, @policy)
+    or any slot in @without { slot is some(other) and other.is_in_time(@history, @policy) }
+
   claim if @without[0] is none and @without[1] is none { @judged().agrees_with(@timeline) }
 
   // It's overdue however the lines in doubt turn out, unless noise had made it so without them.
   claim if result {
     every slot in @without {
-      if slot is some(other) and not other.is_overdue(@history, @policy) {
+      if slot is some(other) and other.is_in_time(@history, @policy) {
         @without[both] is some(neither)
           and neither.noisy_since is not none
-          and neither.is_overdue(@history, @policy)
+          and not neither.is_in_time(@history, @policy)
       }
     }
   }
@@ -276,6 +282,18 @@ pub fn Watch.is_overdue(self) -> Bool {
   }
 
   @judged().is_overdue(@history, @policy)
+    and @is_overdue_without(0)
+    and @is_overdue_without(1)
+    and (@without[both]?.is_overdue(@history, @policy) else true)
+}
+
+// Whether the silence is overdue if this side's line proves to be noise. The other side's line then
+// still counts, unless it began too late.
+fn Watch.is_overdue_without(self, side: Int) -> Bool {
+  other = @without[side] else return true
+  other.is_overdue(@history, @policy)
+    or (@without[both] is some(neither)
+      and neither.was_overdue_in_noise(@doubted_for[1 - side], @history, @policy))
 }
 
 pub fn Watch.finish(take self) -> Lesson {

@@ -368,6 +368,42 @@ test "an unfinished line keeps its allowance, unless it's late and could be more
   expect not play(events, given: "noise *ing\nallow 1h Up*").is_overdue()
 }
 
+// Under these, a line of "up" or "on" is in doubt until it ends.
+fn doubtful(start: Int, up: Int, on: Int) -> Text {
+  "noise *!\nallow {start}s start\nallow {up}s up*\nallow {on}s on*"
+}
+
+test "with a line in doubt on each stream, a stop waits for every way that they can turn out" {
+  (start, up, on) = (each(5, 20), each(5, 30), each(5, 40))
+  events: List<Event> = [:out("start\n"), :wait(1s), :out("up"), :wait(1s), :err("on")]
+  var watch = play(events, given: doubtful(start, up, on))
+  watch.sit_through(1s * max(start - 2, max(up - 1, on)))
+  expect not watch.is_overdue()
+  watch.sit_through(1us)
+  expect watch.is_overdue()
+    and watch.judged().last_lines.map(line => line.text.utf8_lossy()) == ["on"]
+}
+
+test "a line that's too late to put off a stop doesn't take away the other stream's time" {
+  (start, up) = each((5, 20), (20, 5))
+  events: List<Event> = [:out("start\nup"), :err("!\n"), :wait(10s), :err("on")]
+  var watch = play(events, given: doubtful(start, up, 1))
+  watch.sit_through(10s)
+  expect not watch.is_overdue()
+  watch.sit_through(1us)
+  expect watch.is_overdue()
+
+  // Once it's too late either way, its own allowance doesn't matter.
+  late: List<Event> = [:out("start\nup"), :err("!\n"), :wait(21s), :err("on")]
+  expect play(late, given: doubtful(start, up, 1000)).is_overdue()
+}
+
+test "a line whose first 512 bytes aren't noise is no longer in doubt" {
+  size = each(511, 512)
+  events: List<Event> = [:out("start\n{"up".pad_end(size, '.')}"), :wait(2s)]
+  expect play(events, given: doubtful(20, 1, 1)).is_overdue() == (size == 512)
+}
+
 test "a write counts for up to 10 ms in a noisy silence, and in full in any other" {
   (text, writing, is_overdue) =
     each(("waiting\n", 10ms, true), ("waiting\n", 11ms, false), ("waiting\na\n", 300ms, true))
