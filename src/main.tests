@@ -776,3 +776,15 @@ test "a pause inside a line of noise gets the allowance of the line before it" {
     expect hung.stderr.contains("after 4.5s of silence\n  last line:    Checking db...\n")
   })
 }
+
+test "a line that's only noise between two of its writes keeps its own allowance" {
+  with_lull(() => {
+    write_file("rules", "noise Checking db... not ready\n")
+    whole: List<ScriptStep> = [:stdout("not ready, so skipped\n")]
+    cut: List<ScriptStep> = [:stdout("not ready"), :sleep(10ms), :stdout(", so skipped\n")]
+    for rest in [whole, cut] {
+      steps: List<ScriptStep> = [:stdout("start\nChecking db... "), :sleep(8s)]
+      expect run_build(steps + rest, "--min-runs 1 --rules rules").exit_code == 0
+    }
+  })
+}
