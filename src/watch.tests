@@ -312,7 +312,7 @@ test "the silence, the last lines and the lesson are those of the run without it
 }
 
 // With this ceiling, each allowance is just the longest remembered pause.
-test "a run that repeats a remembered one is never overdue, whatever proves to be noise" (
+test "a run that repeats a remembered one is never overdue, however its noise is cut up" (
   seed: Int,
 ) {
   var rng = random.new(seed)
@@ -324,8 +324,11 @@ test "a run that repeats a remembered one is never overdue, whatever proves to b
       for write in writes {
         watch.sit_through(write.gap.length)
         expect not watch.is_overdue()
-        watch.hear(write.stream, write.text())
-        expect not watch.is_overdue()
+        text = write.text()
+        for chunk in text.bytes.chunks(1 + rng.below(3)) {
+          watch.hear(write.stream, chunk)
+          expect not watch.is_overdue()
+        }
       }
 
       known.learn(watch.finish())
