@@ -67,6 +67,8 @@ Rules
   line on each stream, that goes for all four ways. The report counts those lines.
 - The exception: if a silence had noise in it and was past its allowance before an unfinished line
   began, that line doesn't put off the stop while it could still become noise.
+- If a line comes to match a noise rule before it has ended, a stop that wasn't due waits 50 ms for the
+  rest of it.
 - Once noise has come in a silence, each round of writing counts toward a stop for at most 10 ms. The
   rest is taken to be a wait for my reader.
 - Lines with over a quarter of a second of noise between them, apart from such waits, are never both the

@@ -15,6 +15,9 @@ const max_line_bytes = 512
 // A carriage return ends a line too, since a progress bar redraws itself with one.
 const line_ends = ascii_set("\r\n")
 
+// A line may match a noise rule only because of where it was cut. Its rest then comes within this.
+const longest_cut = 50ms
+
 // The index of the timeline that's without both streams' lines. A stream's own is its number.
 const both = 2
 
@@ -26,6 +29,9 @@ pub type Watch {
   without: [Timeline?; 3] = [none, none, none],
   // How long each stream's line has been in doubt, if it is.
   doubted_for: [Pause; 2] = [0s, 0s],
+  // How much longer a stop waits for the rest of each stream's line, if it has just been taken
+  // back.
+  reprieve: [Pause; 2] = [0s, 0s],
   // The start of each stream's line that hasn't ended yet.
   unfinished: [List<u8>; 2] = [[], []],
   // Whether each stream's latest line is noise, leaving aside blank ones.
@@ -45,11 +51,13 @@ pub type Watch {
     }
   }
 
+  claim every left in @reprieve { left <= 50ms }
+
   // With no noise rules, nothing is ever in doubt, taken for noise or excused.
   claim @policy.rules.has_noise()
-    or (@timeline.noisy_since is none
-      and @timeline.excused == 0s
-      and every side in 0..2 { @without[side] is none and not @is_after_noise[side] })
+    or (@timeline.noisy_since is none and @timeline.excused == 0s and every side in 0..2 {
+      @without[side] is none and not @is_after_noise[side] and @reprieve[side] == 0s
+    })
 
   // No pause is ever dropped.
   claim every pub method { @keeps_pauses_of(old self) }
@@ -91,6 +99,7 @@ pub fn Watch.pass_time(edit self, time: Pause) {
 
   change_all(edit @timeline, edit @without, (edit each) => each.pass_time(time))
   for edit age in @doubted_for { age += time }
+  for edit left in @reprieve { left = max(left - time, 0s) }
 }
 
 // Notes that neither stream had anything to read for this long. `pass_time` is told of it as well.
@@ -181,6 +190,13 @@ fn Watch.follow_line(edit self, stream: Stream, has_ended: Bool) {
   side = Int(stream)
   match @policy.rules.read(@unfinished[side]) {
     :noise(shown) => {
+      if has_ended {
+        @reprieve[side] = 0s
+      } else if @without[side] is not none {
+        // A stop that's due already gets no new wait, or noise could put it off for ever.
+        @reprieve[side] = if @is_stop_due() { @reprieve[1 - side] } else { longest_cut }
+      }
+
       @last_noise = shown
       @hear_noise(stream)
     }
@@ -216,9 +232,10 @@ fn Watch.hear_real(edit self, stream: Stream, take template: Text, is_in_doubt: 
   } else if @without[side] is none {
     @without[side] = @timeline
     @without[both] = @without[1 - side]
-    @doubted_for[side] = 0s
+    if @reprieve[side] == 0s { @doubted_for[side] = 0s }
   }
 
+  @reprieve[side] = 0s
   @is_after_noise[side] = false
   if edit @without[1 - side] is some(other) { other.hear(stream, @unfinished[side], template) }
   @timeline.hear(stream, @unfinished[side], template)
@@ -281,6 +298,10 @@ pub fn Watch.is_overdue(self) -> Bool {
     }
   }
 
+  @reprieve == [0s, 0s] and @is_stop_due()
+}
+
+fn Watch.is_stop_due(self) -> Bool {
   @judged().is_overdue(@history, @policy)
     and @is_overdue_without(0)
     and @is_overdue_without(1)

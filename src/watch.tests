@@ -401,6 +401,35 @@ test "a line that's too late to put off a stop doesn't take away the other strea
   expect play(late, given: doubtful(start, up, 1000)).is_overdue()
 }
 
+test "a stop waits 50 ms for the rest of a line that has just been taken back" {
+  events: List<Event> = [:out("start\nup"), :wait(10s), :out("!"), :wait(49ms)]
+  given = doubtful(5, 20, 1)
+  expect not play(events, given: given).is_overdue()
+  expect play(events + [:wait(1ms)], given: given).is_overdue()
+  expect play(events + [:out("\nup")], given: given).is_overdue()
+  expect not play(events + [:out("?"), :wait(20s)], given: given).is_overdue()
+}
+
+test "noise that comes a byte at a time is stopped, however the two streams take turns" (
+  seed: Int,
+) {
+  noise = "waiting\n"
+  var rng = random.new(seed), watch = play([:out("start\n")], given: "{noisy}\nallow 1s start")
+  var sent = [0, 0]
+  for look in 1..=1200 {
+    watch.sit_through(1ms)
+    for side in 0..2 {
+      if look % 2 == side or rng.below(2) == 0 {
+        watch.hear(Stream.all[side], [noise[sent[side] % noise.size]])
+        sent[side] += 1
+      }
+    }
+
+    if look <= 1000 { expect not watch.is_overdue() }
+    if look >= 1020 { expect watch.is_overdue() }
+  }
+}
+
 test "a line whose first 512 bytes aren't noise is no longer in doubt" {
   size = each(511, 512)
   events: List<Event> = [:out("start\n{"up".pad_end(size, '.')}"), :wait(2s)]
