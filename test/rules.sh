@@ -27,6 +27,12 @@ while chunk := os.read(0, 65536):
     time.sleep(0.1)' >out
 cmp noise out
 
+# Nor does one that's only a little slow each time.
+"$PROGRAM" --rules rules -d 2s sh -c 'yes waiting for db | head -c 30000000' | python3 -c '
+import os, time
+while os.read(0, 65536):
+    time.sleep(0.007)'
+
 # Every byte arrives, with thirty stars that never match and most of the rest as noise. The rules
 # come through a pipe.
 stars=$(printf '*a%.0s' $(seq 28))
