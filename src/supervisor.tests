@@ -2,6 +2,7 @@
 // simulated machine of main.tests doesn't have.
 import exec { FakeExec, FakeStreams, Script, ScriptStep, Scripts }
 import fake_net
+import sim
 import sockets { FakeSignals }
 import system { Disks, FakeDisk }
 import unix { FakeMachine, FakeProcess, FakeStderr, FakeTerminal }
@@ -84,6 +85,28 @@ test "a reader that's slow to take the noise doesn't get the command stopped, or
   (outcome, silences) = flood(3, delay, 1s)
   expect outcome.ending is :exited(0) and silences.finish().longest[""] > 8s
   expect flood(3, delay, 30s).0.ending is :stopped(_)
+}
+
+// How long a reader takes over each write, up to well past a hold-up.
+type Micros = Int where 0 <= it <= 2_000_000
+
+// Lines of noise that fill five reads.
+fn much_noise() -> Text { "waiting{".".repeat(9992)}\n".repeat(30) }
+
+test "no wait for the reader to take noise counts toward a stop, and a hang after it does" (
+  delay: Micros,
+  ends_in_noise: Bool,
+) {
+  sim.set_max_delay(0ms)
+  given = "noise waiting*\nallow 1us start"
+  text = "start\n{much_noise()}{if ends_in_noise { "" } else { "start\n" }}"
+  (outcome, _) = supervise(Script { steps: [:stdout(text)] }, 1us * delay, given: given)
+  expect outcome.ending is :exited(0)
+
+  began = Clock.monotonic()
+  (hung, _) = supervise(Script { steps: [:stdout(text), :sleep(1h)] }, 1us * delay, given: given)
+  expect hung.ending is :stopped(_)
+  expect 5us * delay + 1us < Clock.monotonic() - began < 5us * delay + 300ms
 }
 
 table Wait | length: Duration {
