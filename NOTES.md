@@ -28,7 +28,8 @@
    lines that differ only in their numbers and those numbers' padding do, within README.md's limit,
    unless one of my rules matches them.
 10. Noise never keeps my command alive, however fast it comes, and the pause that a good run teaches
-    includes the time spent in noise. A flood into a slow reader may be stopped late, as rule 6 needs.
+    includes the time spent in noise. Waiting for my reader to take noise never counts toward a stop, so
+    a flood into a slow reader may be stopped late.
 11. No rule makes a learned allowance shorter than a remembered pause, and I'm never stopped within the
     time that I allowed for the last line.
 12. A ceiling never makes an allowance longer than it would be without one.
@@ -69,8 +70,8 @@ Rules
   began, that line doesn't put off the stop while it could still become noise.
 - If a line comes to match a noise rule before it has ended, a stop that wasn't due waits 50 ms for the
   rest of it.
-- Once noise has come in a silence, each round of writing counts toward a stop for at most 10 ms. The
-  rest is taken to be a wait for my reader.
+- With a noise rule, no time that lull spends writing to a pipe, a socket or a terminal counts toward a
+  stop, whatever it's writing. A file or another device has no reader, so writing to it counts.
 - Lines with over a quarter of a second of noise between them, apart from such waits, are never both the
   last line.
 

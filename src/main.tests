@@ -546,7 +546,7 @@ test "noise passes through without ending a silence, and the report shows the la
       exit_code: 124,
       stdout: "Connecting\nwaiting for db (1)\nwaiting for db (2)\n",
       stderr: """
-        lull: stopped the command after 10s of silence
+        lull: stopped the command after 10.3s of silence
           last line:    Connecting
           usual pauses: none remembered
           allowance:    10s (the default, until it's been in 3 good runs)

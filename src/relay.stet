@@ -3,7 +3,9 @@ import exec
 import io
 import net
 import tasks
+import unix
 import ./family { Family }
+import ./history { Pause }
 import ./messages { say }
 import ./pty { Pty }
 import ./timeline { Stream }
@@ -32,8 +34,10 @@ pub type Relay {
   // The stream that shows where lull's own messages do, and whether it has left a line unfinished.
   beside_messages: Stream,
   is_mid_line: Bool = false,
-  // How long the writes of the latest `pass_on` took.
-  pub readonly write_time: Duration = 0s,
+  // Whether each of lull's own streams has a reader that could keep it waiting.
+  has_reader: [Bool; 2],
+  // How long the writes to those have taken since `take_wait` was last called.
+  waited: Pause = 0s,
   // Set once some output couldn't be written.
   pub readonly loss: Loss? = none,
 }
@@ -91,8 +95,26 @@ pub fn Relay.new(child: exec.Child, processes: Family, terminal: Pty?) -> Relay 
 
   standard_error: net.ConnId? = if Exec.standard_stream(:error) is :ok(conn) { conn } else { none }
   beside_messages: Stream = if channels.size == 1 { :output } else { :error }
-  Relay { channels, processes, device: terminal?.device, standard_error, beside_messages }
+  has_reader = [leads_to_reader(:output, "/dev/stdout"), leads_to_reader(:error, "/dev/stderr")]
+  Relay {
+    channels,
+    processes,
+    device: terminal?.device,
+    standard_error,
+    beside_messages,
+    has_reader,
+  }
 }
+
+// A file has no reader, and nor does a device such as /dev/null. If there's no telling, a late stop
+// is better than a wrong one.
+fn leads_to_reader(stream: unix.Stream, path: Path) -> Bool {
+  stat = (io.stat(path) catch _ { none }) else return true
+  stat.kind is not :file | :block_device | :char_device or Terminal.is_terminal(stream)
+}
+
+// Returns how long lull has waited for its readers since the last call.
+pub fn Relay.take_wait(edit self) -> Pause { replace(edit @waited, 0s) }
 
 // Waits until there may be output, `child` ends or `limit` has passed. Returns how long that took.
 pub fn Relay.wait(self, child: exec.ChildId?, limit: Duration) -> Duration {
@@ -155,7 +177,6 @@ pub fn Relay.pass_on(edit self, hear: fn(Stream, [u8])) -> Int {
     }
   }
 
-  @write_time = 0s
   var total = 0
   for channel in replace(edit @channels, []) {
     chunk = channel.read()
@@ -163,7 +184,7 @@ pub fn Relay.pass_on(edit self, hear: fn(Stream, [u8])) -> Int {
     if not chunk.bytes.is_empty() { hear(chunk.stream, chunk.bytes) }
     began = Clock.monotonic()
     is_written = chunk.bytes.is_empty() or @write(chunk.stream, chunk.bytes)
-    @write_time += Clock.monotonic() - began
+    if @has_reader[Int(chunk.stream)] { @waited += Clock.monotonic() - began }
 
     // Closing a channel whose output can't be written gives the command the broken pipe that it
     // would have had without lull. A terminal would only give it write errors, so lull sends the

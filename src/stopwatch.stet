@@ -12,33 +12,60 @@ const longest_lap = tick + 50ms
 // After a longer gap, output may have been waiting for so long that its pauses can't be trusted.
 const longest_harmless_gap = tick + 1s
 
-pub type Stopwatch { pub readonly last_look: MonotonicTime, pub readonly was_held_up: Bool = false }
+// What the time between two looks adds to the silence, and how much of that can't lead to a stop.
+pub data Lap { length: Pause, excused: Pause = 0s } where excused <= length
 
-pub fn Stopwatch.new(now: MonotonicTime) -> Stopwatch { Stopwatch { last_look: now } }
+pub type Stopwatch {
+  pub readonly last_look: MonotonicTime,
+  // Other output ends a silence, but noise doesn't, so every wait for the reader would add up.
+  pub readonly expects_noise: Bool,
+  pub readonly was_held_up: Bool = false,
+}
+  claim every method { @expects_noise == old @expects_noise }
 
-// Returns how much of the time since the last lap counts as silence.
-pub fn Stopwatch.lap(edit self, now: MonotonicTime) -> Pause {
+pub fn Stopwatch.new(now: MonotonicTime, expects_noise: Bool) -> Stopwatch {
+  Stopwatch { last_look: now, expects_noise }
+}
+
+// `waited` is how much of the time since the last lap went on waiting for lull's reader.
+pub fn Stopwatch.lap(edit self, now: MonotonicTime, waited: Pause) -> Lap {
+  spec passed = now - old @last_look
+
   // No time is counted that hasn't passed, or counted twice.
-  claim result <= now - old @last_look and @last_look == now
+  claim result.length <= passed and @last_look == now
 
   // A hold-up counts for at most 0.3 s, and any shorter lap counts in full.
-  claim result == min(now - old @last_look, 300ms)
+  claim result.length == min(passed, 300ms)
+
+  // With noise, none of the wait counts toward a stop, and the rest does, up to 0.3 s.
+  claim result.length - result.excused
+    == min(if @expects_noise { passed - waited } else { passed }, 300ms)
 
   // One of over 1.25 s is noticed, and isn't forgotten.
-  claim @was_held_up == (old @was_held_up or now - old @last_look > 1250ms)
+  claim @was_held_up == (old @was_held_up or passed > 1250ms)
 
   gap = now - @last_look
   @last_look = now
   if gap > longest_harmless_gap { @was_held_up = true }
-  min(gap, longest_lap)
+  length = min(gap, longest_lap)
+  if not @expects_noise { return Lap { length } }
+  Lap { length, excused: length - min(gap - waited, longest_lap) }
 }
 
 test "ordinary laps count in full, and a hold-up hardly at all" {
   began = MonotonicTime.distant_past()
-  var stopwatch = Stopwatch.new(began)
-  expect stopwatch.lap(began + 251ms) == 251ms
-  expect stopwatch.lap(began + 252ms) == 1ms
-  expect stopwatch.lap(began + 1s) == 300ms and not stopwatch.was_held_up
-  expect stopwatch.lap(began + 1h) == 300ms and stopwatch.was_held_up
-  expect stopwatch.lap(began + 1h + 5ms) == 5ms and stopwatch.was_held_up
+  var stopwatch = Stopwatch.new(began, expects_noise: false)
+  expect stopwatch.lap(began + 251ms, 0s) == Lap { length: 251ms }
+  expect stopwatch.lap(began + 252ms, 1ms) == Lap { length: 1ms }
+  expect stopwatch.lap(began + 1s, 0s) == Lap { length: 300ms } and not stopwatch.was_held_up
+  expect stopwatch.lap(began + 1h, 0s) == Lap { length: 300ms } and stopwatch.was_held_up
+  expect stopwatch.lap(began + 1h + 5ms, 0s) == Lap { length: 5ms } and stopwatch.was_held_up
+}
+
+test "with noise, the time beside a wait for the reader still counts, however long that wait is" {
+  waited = each(0s, 1us, 10ms, 1s, 1h)
+  began = MonotonicTime.distant_past()
+  var stopwatch = Stopwatch.new(began, expects_noise: true)
+  lap = stopwatch.lap(began + waited + 2ms, waited)
+  expect lap.length - lap.excused == 2ms
 }

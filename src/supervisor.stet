@@ -92,7 +92,7 @@ pub fn run(job: Job, edit silences: Watch) -> Outcome {
 
   // A hold-up at any point in the run is reported.
   claim if succeeds {
-    every Stopwatch.lap(timer, _) returned _ { result.was_held_up or not timer.was_held_up }
+    every Stopwatch.lap(timer, _, _) returned _ { result.was_held_up or not timer.was_held_up }
   }
 
   sockets.receive_signals(signals.forwarded, queue => {
@@ -108,7 +108,7 @@ pub fn run(job: Job, edit silences: Watch) -> Outcome {
       processes,
       terminal,
       output: Relay.new(child, processes, terminal),
-      timer: Stopwatch.new(Clock.monotonic()),
+      timer: Stopwatch.new(Clock.monotonic(), silences.policy.rules.has_noise()),
     }
 
     // Signals have a task of their own, so that they get through while a write waits for its
@@ -134,11 +134,13 @@ spec fn has_every_pause(silences: Watch) -> Bool {
 
 // Whether it knows of each hold-up that the calls so far have found.
 spec fn has_every_holdup(timer: Stopwatch) -> Bool {
-  timer.was_held_up or every Stopwatch.lap(then, _) returned _ { not then.was_held_up }
+  timer.was_held_up or every Stopwatch.lap(then, _, _) returned _ { not then.was_held_up }
 }
 
 // Returns none if the command ended without being stopped.
 fn Run.follow(edit self, job: Job, edit silences: Watch) -> Ending? {
+  proved require @timer.expects_noise == silences.policy.rules.has_noise()
+
   // The command is only stopped for a silence that's overdue, and never under --learn.
   claim before Run.stop(_, _) { job.may_stop and last Watch.is_overdue returned true }
 
@@ -171,8 +173,11 @@ fn Run.follow(edit self, job: Job, edit silences: Watch) -> Ending? {
   claim not Watch.is_overdue returned true or Family.stop called
 
   // The stopwatch goes by the clock, and only what it measures is counted.
-  claim before Stopwatch.lap(_, now) { last Clock.monotonic returned now }
-  claim before Watch.pass_time(_, time) { last Stopwatch.lap returned time }
+  claim before Stopwatch.lap(_, now, waited) {
+    last Clock.monotonic returned now and last Relay.take_wait returned waited
+  }
+
+  claim before Watch.pass_time(_, lap) { last Stopwatch.lap returned lap }
   claim before Run.stop(run, _) {
     run.timer.last_look == old @timer.last_look or Clock.monotonic returned run.timer.last_look
   }
@@ -218,12 +223,14 @@ fn Run.follow(edit self, job: Job, edit silences: Watch) -> Ending? {
 
 // Counts the time since the last look, and then passes on any output. Returns how many bytes came.
 fn Run.look(edit self, edit silences: Watch) -> Int {
+  proved require @timer.expects_noise == silences.policy.rules.has_noise()
+
   // Output ends the silence, unless it may be noise. With none, the whole lap is added to it.
   claim last Stopwatch.lap returned lap
-    and lap <= @timer.last_look - old @timer.last_look
-    and silences.longest_silence() <= (old silences).longest_silence() + lap
+    and lap.length <= @timer.last_look - old @timer.last_look
+    and silences.longest_silence() <= (old silences).longest_silence() + lap.length
     and if result == 0 {
-      silences.longest_silence() == (old silences).longest_silence() + lap
+      silences.longest_silence() == (old silences).longest_silence() + lap.length
     } else {
       silences.policy.rules.has_noise() or silences.longest_silence() == 0s
     }
@@ -233,9 +240,7 @@ fn Run.look(edit self, edit silences: Watch) -> Int {
   claim has_every_holdup(@timer) and if old @timer.was_held_up { @timer.was_held_up }
   claim @output.is_faithful(old @output)
 
-  time = @timer.lap(Clock.monotonic())
-  silences.pass_time(time)
-  silences.note_writing(min(@output.write_time, time))
+  silences.pass_time(@timer.lap(Clock.monotonic(), @output.take_wait()))
   spec counted = silences
   @output.pass_on((stream, chunk) => {
     invariant silences.keeps_pauses_of(counted)
@@ -246,13 +251,15 @@ fn Run.look(edit self, edit silences: Watch) -> Int {
 
 // Passes on what the command left when it ended, and counts the time since the last look.
 fn Run.hear_out(edit self, edit silences: Watch) {
+  proved require @timer.expects_noise == silences.policy.rules.has_noise()
+
   claim drain_into called and last Stopwatch.lap returned lap and Watch.pass_time(_, lap) called
   claim silences.keeps_pauses_of(old silences) and has_every_pause(silences)
   claim has_every_holdup(@timer) and if old @timer.was_held_up { @timer.was_held_up }
   claim @output.is_faithful(old @output)
 
   drain_into(edit silences, edit @output)
-  silences.pass_time(@timer.lap(Clock.monotonic()))
+  silences.pass_time(@timer.lap(Clock.monotonic(), @output.take_wait()))
 }
 
 // This is apart from `hear_out` so that the proof can use what `drain` claims of the output.

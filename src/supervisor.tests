@@ -109,6 +109,19 @@ test "no wait for the reader to take noise counts toward a stop, and a hang afte
   expect 5us * delay + 1us < Clock.monotonic() - began < 5us * delay + 300ms
 }
 
+test "a flood of noise into a device is stopped on time, unless that's a terminal" {
+  Fs.files["/dev/stdout"] = []
+  Terminal.attached = each(false, true)
+  steps: List<ScriptStep> = [:stdout("start\n{much_noise().repeat(10)}")]
+  began = Clock.monotonic()
+  (outcome, _) = supervise(Script { steps }, 100ms, given: "noise waiting*\nallow 1s start")
+  if Terminal.attached {
+    expect outcome.ending is :exited(0)
+  } else {
+    expect outcome.ending is :stopped(_) and Clock.monotonic() - began < 1.5s
+  }
+}
+
 table Wait | length: Duration {
   no       | 0s
   brief    | 10ms

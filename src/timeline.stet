@@ -1,15 +1,13 @@
 // What a run's output comes to: which lines came last, how long it has been silent since, and the
 // pauses so far.
 import ./history { History, Lesson, Pause, Policy }
+import ./stopwatch { Lap }
 
 // Lines this close together on different streams may be read in either order.
 const tie_window = 50ms
 
 // Reading noise for this long clears whatever had piled up on the other stream.
 const longest_backlog = 250ms
-
-// A reader that keeps up takes a round of output in less than this.
-const prompt_write = 10ms
 
 // The template of the silence before any output. No line has it, since blank lines are skipped.
 pub const start_template = ""
@@ -24,9 +22,9 @@ pub type Timeline {
   // both, so the order in which they happened to be read can't get the command stopped.
   pub readonly last_lines: List<Line>,
   pub readonly silence: Pause = 0s,
-  // How far into this silence its first noise came, if any has.
+  // The counted silence when its first noise came, if any has.
   pub readonly noisy_since: Pause? = none,
-  // How much of this silence went on waiting for lull's reader to take that noise.
+  // How much of this silence can't lead to a stop, such as a wait for lull's reader to take noise.
   pub readonly excused: Pause = 0s,
   // How long lull has had nothing to read, or only a long stretch of noise. Only this sets two
   // streams' lines apart. While lull is busy or kept waiting, output piles up on both, and the
@@ -93,10 +91,12 @@ pub fn Timeline.new() -> Timeline {
   Timeline { last_lines: [start], lesson }
 }
 
-pub fn Timeline.pass_time(edit self, time: Pause) {
-  claim @silence == old @silence + time and @last_lines == old @last_lines
+pub fn Timeline.pass_time(edit self, lap: Lap) {
+  claim @silence == old @silence + lap.length and @excused == old @excused + lap.excused
+  claim @last_lines == old @last_lines
 
-  @silence += time
+  @silence += lap.length
+  @excused += lap.excused
 }
 
 pub fn Timeline.note_idle(edit self, time: Duration) {
@@ -105,15 +105,7 @@ pub fn Timeline.note_idle(edit self, time: Duration) {
   @idle_time += time
 }
 
-pub fn Timeline.note_noise(edit self) { @noisy_since = @noisy_since else @silence }
-
-// A command with a lot of noise to write can get no further than its reader does.
-pub fn Timeline.note_writing(edit self, time: Duration) {
-  // No more is excused than the wait, and nothing in a silence that has no noise.
-  claim @excused == old @excused + if @noisy_since is none { 0s } else { max(time - 10ms, 0s) }
-
-  if @noisy_since is not none and time > prompt_write { @excused += time - prompt_write }
-}
+pub fn Timeline.note_noise(edit self) { @noisy_since = @noisy_since else @counted_silence() }
 
 // Ends the silence, and makes this line the last one. A blank line says nothing about what the
 // command is doing, so the line before it stays in force.
@@ -169,12 +161,13 @@ pub fn Timeline.is_overdue(self, known: History, policy: Policy) -> Bool {
   @counted_silence() > @allowance(known, policy)
 }
 
-// Whether, this long ago, the silence already had noise in it and was past its allowance.
+// Whether, this much counted time ago, the silence already had noise in it and was past its
+// allowance.
 pub fn Timeline.was_overdue_in_noise(self, ago: Pause, known: History, policy: Policy) -> Bool {
   claim if result { @noisy_since is not none and not @is_in_time(known, policy) }
 
-  then = @silence - ago
-  @noisy_since is some(first) and first <= then and then - @excused > @allowance(known, policy)
+  then = @counted_silence() - ago
+  @noisy_since is some(first) and first <= then and then > @allowance(known, policy)
 }
 
 // Returns what the run has to teach, which includes the pause between its last line and its end.

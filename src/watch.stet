@@ -6,6 +6,7 @@
 // follows the run as it would be without that line, and switches to that timeline if it has to.
 // A stop has to be due in each of them.
 import ./history { History, Lesson, Pause, Policy }
+import ./stopwatch { Lap }
 import ./templates
 import ./timeline { Stream, Timeline }
 
@@ -27,7 +28,7 @@ pub type Watch {
   pub readonly timeline: Timeline = Timeline.new(),
   // The timelines without each stream's line in doubt, and without both, if there are such lines.
   without: [Timeline?; 3] = [none, none, none],
-  // How long each stream's line has been in doubt, if it is.
+  // How long each stream's line has been in doubt, if it is, leaving aside what's excused.
   doubted_for: [Pause; 2] = [0s, 0s],
   // How much longer a stop waits for the rest of each stream's line, if it has just been taken
   // back.
@@ -92,14 +93,22 @@ pub fn Watch.new(take known: History, policy: Policy) -> Watch {
   Watch { history: known, policy }
 }
 
-pub fn Watch.pass_time(edit self, time: Pause) {
-  claim @timeline.silence == old @timeline.silence + time
-  claim @longest_silence() == (old self).longest_silence() + time
+pub fn Watch.pass_time(edit self, lap: Lap) {
+  proved require @policy.rules.has_noise() or lap.excused == 0s
+
+  claim @timeline.silence == old @timeline.silence + lap.length
+  claim @longest_silence() == (old self).longest_silence() + lap.length
   claim @timeline.last_lines == old @timeline.last_lines
 
-  change_all(edit @timeline, edit @without, (edit each) => each.pass_time(time))
-  for edit age in @doubted_for { age += time }
-  for edit left in @reprieve { left = max(left - time, 0s) }
+  // What's excused brings a stop no nearer, whatever becomes of the lines in doubt.
+  claim @timeline.excused == old @timeline.excused + lap.excused
+  claim every index, slot in @without {
+    slot?.excused == (old @without)[index].map(other => other.excused + lap.excused)
+  }
+
+  change_all(edit @timeline, edit @without, (edit each) => each.pass_time(lap))
+  for edit age in @doubted_for { age += lap.length - lap.excused }
+  for edit left in @reprieve { left = max(left - lap.length, 0s) }
 }
 
 // Notes that neither stream had anything to read for this long. `pass_time` is told of it as well.
@@ -109,13 +118,6 @@ pub fn Watch.note_idle(edit self, time: Duration) {
   claim @timeline.last_lines == old @timeline.last_lines
 
   change_all(edit @timeline, edit @without, (edit each) => each.note_idle(time))
-}
-
-// Notes that this much of the time that has just passed went on writing the output.
-pub fn Watch.note_writing(edit self, time: Duration) {
-  claim @longest_silence() == (old self).longest_silence()
-
-  change_all(edit @timeline, edit @without, (edit each) => each.note_writing(time))
 }
 
 fn change_all(edit first: Timeline, edit others: [Timeline?; 3], change: fn(edit Timeline)) {

@@ -8,7 +8,7 @@ type Event = out(Text) | err(Text) | wait(Pause)
 
 fn Watch.sit_through(edit self, time: Pause) {
   @note_idle(time)
-  @pass_time(time)
+  @pass_time(Lap { length: time })
 }
 
 fn Watch.allowance(self) -> Duration { @timeline.allowance(@history, @policy) }
@@ -436,13 +436,12 @@ test "a line whose first 512 bytes aren't noise is no longer in doubt" {
   expect play(events, given: doubtful(20, 1, 1)).is_overdue() == (size == 512)
 }
 
-test "a write counts for up to 10 ms in a noisy silence, and in full in any other" {
-  (text, writing, is_overdue) =
-    each(("waiting\n", 10ms, true), ("waiting\n", 11ms, false), ("waiting\na\n", 300ms, true))
-
-  var watch = play([:out(text), :wait(10m + 1ms)], given: noisy)
-  watch.note_writing(writing)
-  expect watch.is_overdue() == is_overdue
+test "what's excused doesn't count toward a stop, in that silence alone" {
+  text = each("waiting\n", "waiting\na\n", "wait")
+  excused = each(999us, 1ms)
+  var watch = play([:out(text), :wait(10m)], given: noisy)
+  watch.pass_time(Lap { length: 1ms, excused })
+  expect watch.is_overdue() == (excused < 1ms)
 
   watch.hear(:output, "b\nwaiting\n")
   watch.sit_through(10m + 1ms)
@@ -452,8 +451,7 @@ test "a write counts for up to 10 ms in a noisy silence, and in full in any othe
 test "a flood of noise sets two streams' lines apart, unless lull was waiting for its reader" {
   (busy, writing, count) = each((250ms, 0s, 2), (251ms, 0s, 1), (300ms, 300ms, 2))
   var watch = play([:out("a\nwaiting\n")], given: noisy)
-  watch.pass_time(busy)
-  watch.note_writing(writing)
+  watch.pass_time(Lap { length: busy, excused: writing })
   watch.hear(:error, "b\n")
   expect watch.timeline.last_lines.size == count
 }
