@@ -122,6 +122,18 @@ test "a flood of noise into a device is stopped on time, unless that's a termina
   }
 }
 
+test "noise that was learned through a slow reader isn't stopped without one" {
+  var steps: List<ScriptStep> = [:stdout("start\n")]
+  for _ in 0..80 { steps.append([:stdout("waiting\n"), :sleep(500ms)]) }
+  steps.append([:stdout("done\n"), :sleep(3s)])
+  (outcome, silences) = supervise(Script { steps }, 1s, given: "noise waiting*")
+  expect outcome.is_success() and not outcome.was_held_up
+
+  var known = History.new()
+  known.learn(silences.finish())
+  expect supervise(Script { steps }, 0s, known, "noise waiting*").0.ending is :exited(0)
+}
+
 table Wait | length: Duration {
   no       | 0s
   brief    | 10ms
