@@ -169,6 +169,32 @@ test "the line that was written last is a last line, however slow the reader is"
   }
 }
 
+// Each line is cut in two, and the command may end at once, while lull is still writing.
+test "a noisy pause is taught in full however slow the reader is, or the run is held up" (
+  writes: List<(Wait, Bool)>,
+  delay: Micros,
+) {
+  sim.set_max_delay(0ms)
+  var steps: List<ScriptStep> = [:stdout("start\n")], pause = 0s
+  for (wait, is_error) in writes.first_items(10) + [(Wait.short, false)] {
+    for piece in ["wait", "ing\n"] {
+      steps.append([:sleep(wait.length), if is_error { :stderr(piece) } else { :stdout(piece) }])
+      pause += wait.length
+    }
+  }
+
+  steps.push(:stdout("done\n"))
+  (outcome, silences) = supervise(Script { steps }, 1us * delay, given: "noise waiting*")
+  expect outcome.is_success()
+
+  // A look comes up to a quarter of a second after a write.
+  if delay <= 1_000_000 { expect not outcome.was_held_up }
+  if delay > 1_250_000 { expect outcome.was_held_up }
+  if not outcome.was_held_up {
+    expect pause <= silences.finish().longest["start"] <= pause + 1us * delay
+  }
+}
+
 table Sent | kind: unix.SignalKind {
   int      | :int
   term     | :term
