@@ -28,8 +28,8 @@
    lines that differ only in their numbers and those numbers' padding do, within README.md's limit,
    unless one of my rules matches them.
 10. Noise never keeps my command alive, however fast it comes, and the pause that a good run teaches
-    includes the time spent in noise. Waiting for my reader to take noise never counts toward a stop, so
-    a flood into a slow reader may be stopped late.
+    includes the time spent in noise, waits for my reader and all. Waiting for my reader to take noise
+    never counts toward a stop, so a flood into a slow reader may be stopped late.
 11. No rule makes a learned allowance shorter than a remembered pause, and I'm never stopped within the
     time that I allowed for the last line.
 12. A ceiling never makes an allowance longer than it would be without one.
@@ -86,7 +86,8 @@ Learning
 - A run teaches nothing if lull got SIGINT, SIGQUIT, SIGTERM or SIGHUP, or couldn't write all the
   output, even if the command exits with 0.
 - Nor does it if lull was suspended or kept waiting by its reader for over 1.25 s at a stretch, and
-  lull says so. Such a stretch counts as at most 0.3 s of silence.
+  lull says so. Such a stretch counts as at most 0.3 s of silence. So does a shorter one, except that
+  with a noise rule it's taught in full, whether or not that pause has noise in it.
 - `--learn` is the way to teach a step that has become slower. Without it, the step is stopped each time.
 - Each command line in each folder has its own history, unless it's given a `--name`. Runs with `--pty`
   have a separate one.

@@ -109,7 +109,7 @@ still could, the command is only stopped once the silence is overdue both with t
 The exception is a line that begins when a silence with noise in it is already overdue.
 
 A flood of noise is stopped late if your reader can't keep up with it, since that wait isn't the
-command's fault. Into a file, it's stopped on time.
+command's fault. Into a file, it's stopped on time. What a good run teaches does include that wait.
 
 ## When your reader leaves
 In `lull ./poll | head -1`, the command gets SIGPIPE, as it would without lull. Under `--pty`, lull

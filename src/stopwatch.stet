@@ -1,12 +1,13 @@
 // Measures the time between lull's looks at the command.
 //
 // lull looks at least once a tick. A much longer gap means that lull itself was held up: the job
-// was suspended, or a write was waiting for a slow reader. That time isn't the command's silence.
+// was suspended, or a write was waiting for a slow reader. That time isn't held against the
+// command. But a pause runs on through noise meanwhile, and has to be taught in full.
 import ./history { Pause }
 
 pub const tick = 250ms
 
-// The most that a gap counts for. It leaves room for a timer that's a little late.
+// The most that a gap counts toward a stop. It leaves room for a timer that's a little late.
 const longest_lap = tick + 50ms
 
 // After a longer gap, output may have been waiting for so long that its pauses can't be trusted.
@@ -34,8 +35,9 @@ pub fn Stopwatch.lap(edit self, now: MonotonicTime, waited: Pause) -> Lap {
   // No time is counted that hasn't passed, or counted twice.
   claim result.length <= passed and @last_look == now
 
-  // A hold-up counts for at most 0.3 s, and any shorter lap counts in full.
-  claim result.length == min(passed, 300ms)
+  // With noise, a lap that can be learned from is measured in full. Any other is, up to 0.3 s.
+  claim result.length
+    == if @expects_noise and passed <= 1250ms { passed } else { min(passed, 300ms) }
 
   // With noise, none of the wait counts toward a stop, and the rest does, up to 0.3 s.
   claim result.length - result.excused
@@ -46,9 +48,10 @@ pub fn Stopwatch.lap(edit self, now: MonotonicTime, waited: Pause) -> Lap {
 
   gap = now - @last_look
   @last_look = now
-  if gap > longest_harmless_gap { @was_held_up = true }
-  length = min(gap, longest_lap)
-  if not @expects_noise { return Lap { length } }
+  is_holdup = gap > longest_harmless_gap
+  if is_holdup { @was_held_up = true }
+  if not @expects_noise { return Lap { length: min(gap, longest_lap) } }
+  length = if is_holdup { longest_lap } else { gap }
   Lap { length, excused: length - min(gap - waited, longest_lap) }
 }
 

@@ -240,7 +240,7 @@ fn Run.look(edit self, edit silences: Watch) -> Int {
   claim has_every_holdup(@timer) and if old @timer.was_held_up { @timer.was_held_up }
   claim @output.is_faithful(old @output)
 
-  silences.pass_time(@timer.lap(Clock.monotonic(), @output.take_wait()))
+  @count_lap(edit silences)
   spec counted = silences
   @output.pass_on((stream, chunk) => {
     invariant silences.keeps_pauses_of(counted)
@@ -258,7 +258,15 @@ fn Run.hear_out(edit self, edit silences: Watch) {
   claim has_every_holdup(@timer) and if old @timer.was_held_up { @timer.was_held_up }
   claim @output.is_faithful(old @output)
 
+  // A pause may have run on through noise while lull was writing, until a line that's still unread.
+  if @timer.expects_noise { @count_lap(edit silences) }
   drain_into(edit silences, edit @output)
+  @count_lap(edit silences)
+}
+
+fn Run.count_lap(edit self, edit silences: Watch) {
+  proved require @timer.expects_noise == silences.policy.rules.has_noise()
+
   silences.pass_time(@timer.lap(Clock.monotonic(), @output.take_wait()))
 }
 

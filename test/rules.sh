@@ -33,6 +33,15 @@ import os, time
 while os.read(0, 65536):
     time.sleep(0.007)'
 
+# What a good run teaches includes its waits for the reader, or lull says that it taught nothing.
+timed='echo start; timeout 4 yes waiting for db; echo'
+"$PROGRAM" --rules rules sh -c "$timed" 2>err | {
+  for _ in 1 2 3 4; do sleep 0.8; head -c 65536; done
+  cat
+} >/dev/null
+"$PROGRAM" --rules rules --show sh -c "$timed" >out
+grep -Eq ' (3\.[5-9]|[4-9](\.[0-9])?)s, in 1 good run +start' out || grep -q "weren't learned" err
+
 # Every byte arrives, with thirty stars that never match and most of the rest as noise. The rules
 # come through a pipe.
 stars=$(printf '*a%.0s' $(seq 28))
