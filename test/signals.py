@@ -109,3 +109,17 @@ while tuple(os.get_terminal_size()) != (132, 50):
 read_until(terminal, b"ready")
 fcntl.ioctl(terminal, termios.TIOCSWINSZ, struct.pack("HHHH", 50, 132, 0, 0))
 assert os.waitpid(pid, 0)[1] == 0
+
+# Asking for progress until lull has gone changes neither the exit code nor what's learned.
+MANY = "trap '' USR1 USR2; echo copying; seq 9000 | tr 0-9 g-p >&2; sleep 0.1"
+for kind in [signal.SIGUSR1, signal.SIGUSR2] * 5:
+    lull = subprocess.Popen(
+        [LULL, "-n", "many", "sh", "-c", MANY], stdout=subprocess.PIPE, stderr=subprocess.DEVNULL
+    )
+    assert lull.stdout.readline() == b"copying\n"
+    while lull.poll() is None:
+        lull.send_signal(kind)
+        time.sleep(0.0001)
+    assert lull.returncode == 0, lull.returncode
+shown = subprocess.check_output([LULL, "-n", "many", "--show", "sh"], text=True)
+assert any("in 10 good runs" in line and "copying" in line for line in shown.splitlines())
