@@ -3,6 +3,7 @@ import cli
 import exec
 import io
 import settings
+import sockets
 import unix
 import ./history { History, Pause, Policy, RunCount }
 import ./messages { say }
@@ -36,6 +37,14 @@ claim before store.teach(_, lesson) {
     }
   }
 }
+
+// Once the command has started, SIGUSR1 and SIGUSR2 stay caught, since only `receive_signals` lets
+// any signals go again, and just its own.
+claim before supervisor.start(_, _) {
+  any Signals.open_queue(kinds) returned _ { kinds == [:usr1, :usr2] }
+}
+
+claim never uses Signals.release except [sockets.receive_signals]
 
 // lull itself changes a file in no other way, apart from --forget.
 claim never uses files except [
