@@ -36,6 +36,8 @@
 13. A history from an earlier version of lull loses no line's longest remembered pause.
 14. A run that repeats a remembered good run's output and pauses is never stopped by a learned allowance
     because of noise, however its lines are cut up or slowly read.
+15. Once my command has started, neither SIGUSR1 nor SIGUSR2 ends lull itself. After the command has
+    ended, they change neither the exit code nor what's learned.
 
 ## Other rules
 Lines and pauses

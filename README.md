@@ -63,7 +63,8 @@ The exit code is the command's, or 124 if it was stopped, 125 if lull itself fai
 command can't be run, and 127 if it wasn't found. NOTES.md has the finer rules.
 
 To end a run from elsewhere, send lull SIGTERM. `kill -INT` isn't forwarded while lull and the command
-are in a terminal's foreground, since lull can't tell it from Ctrl-C.
+are in a terminal's foreground, since lull can't tell it from Ctrl-C. SIGUSR1 and SIGUSR2 go to the command
+while it runs, and do nothing once it has ended, so you can ask for progress in a loop.
 
 ## A ceiling
 Doubling is wasteful for a long pause: a ten-minute link is allowed over twenty. With `--ceiling 12m`, a

@@ -24,6 +24,10 @@ pub fn StopState.begin(edit self) { @is_active = true }
 pub fn StopState.end(edit self) { @is_active = false }
 pub fn StopState.is_under_way(self) -> Bool { @is_active }
 
+// Catches SIGUSR1 and SIGUSR2 for as long as lull lives. Nothing reads this queue, but a later one
+// gets them too. `receive_signals` would let them go before lull had exited.
+pub fn outlive_user_signals() { _ = Signals.open_queue([:usr1, :usr2]) }
+
 // Whether one of the signals that have been read is one that NOTES.md counts as an interruption.
 pub spec fn has_read_interruption() -> Bool {
   any sockets.SignalQueue.next(_, _) returned some(kind) { kind is :int | :quit | :term | :hup }

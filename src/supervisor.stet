@@ -95,6 +95,7 @@ pub fn run(job: Job, edit silences: Watch) -> Outcome {
     every Stopwatch.lap(timer, _, _) returned _ { result.was_held_up or not timer.was_held_up }
   }
 
+  signals.outlive_user_signals()
   sockets.receive_signals(signals.forwarded, queue => {
     processes = Family.begin()
     var terminal: Pty? = none
