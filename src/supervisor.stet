@@ -254,6 +254,7 @@ fn Run.look(edit self, edit silences: Watch) -> Int {
 fn Run.hear_out(edit self, edit silences: Watch) {
   proved require @timer.expects_noise == silences.policy.rules.has_noise()
 
+  claim before drain_into(_, _) { not old @timer.expects_noise or Watch.pass_time called }
   claim drain_into called and last Stopwatch.lap returned lap and Watch.pass_time(_, lap) called
   claim silences.keeps_pauses_of(old silences) and has_every_pause(silences)
   claim has_every_holdup(@timer) and if old @timer.was_held_up { @timer.was_held_up }
@@ -267,6 +268,9 @@ fn Run.hear_out(edit self, edit silences: Watch) {
 
 fn Run.count_lap(edit self, edit silences: Watch) {
   proved require @timer.expects_noise == silences.policy.rules.has_noise()
+
+  claim silences.keeps_pauses_of(old silences) and has_every_pause(silences)
+  claim has_every_holdup(@timer) and if old @timer.was_held_up { @timer.was_held_up }
 
   silences.pass_time(@timer.lap(Clock.monotonic(), @output.take_wait()))
 }

@@ -243,10 +243,14 @@ fn Watch.hear_real(edit self, stream: Stream, take template: Text, is_in_doubt: 
   @timeline.hear(stream, @unfinished[side], template)
 }
 
-// The timeline that a stop's report goes by. Noise may always be read up to the middle of a
-// line, so one that's in doubt can't rescue a noisy silence that was overdue before it began.
+// The timeline that a stop's report goes by. Noise may always be read up to the middle of a line,
+// so one that's in doubt can't rescue a noisy silence that was overdue before it began.
 pub fn Watch.judged(self) -> read Timeline {
   claim result.silence <= @longest_silence()
+
+  // It's the run as it stands, unless a line is in doubt and came too late.
+  claim if @without[0] is none and @without[1] is none { result.agrees_with(@timeline) }
+  claim result.agrees_with(@timeline) or not result.is_in_time(@history, @policy)
 
   for index, slot in @without {
     age = if index == both { max(@doubted_for[0], @doubted_for[1]) } else { @doubted_for[index] }
@@ -265,13 +269,12 @@ pub fn Watch.is_overdue(self) -> Bool {
       and every line in last_lines { silence > @history.allowance(line.template, @policy) }
   }
 
-  // Lines in doubt never hide a silence that's overdue whatever becomes of them, and with none
-  // there's just the one timeline.
+  // Apart from a reprieve, lines in doubt never hide a silence that's overdue whatever becomes of
+  // them.
   claim result
+    or @reprieve != [0s, 0s]
     or @timeline.is_in_time(@history, @policy)
     or any slot in @without { slot is some(other) and other.is_in_time(@history, @policy) }
-
-  claim if @without[0] is none and @without[1] is none { @judged().agrees_with(@timeline) }
 
   // It's overdue however the lines in doubt turn out, unless noise had made it so without them.
   claim if result {
