@@ -9,6 +9,11 @@
    itself masked, so a saved history can't tell `step 9 /12` from `step 9 12`. Making the first like
    `step 10/12` would also make `cc a.o b.o` like `cc a.c`. So they're only alike where the masks are
    closed in at both ends, as in `[9 /12]`.
+3. Should a pause be lengthened when its line was read late? lull times a line from when it reads it. If
+   a slow reader holds it back behind earlier output, noise or not, the pause after it is taught that
+   much too short. The ticket behind rule 14 leaves that as it is, since it happens with no rules too
+   (REVIEWS.md, the owner's second point). The default slack covers a lag of up to 5 s, but a smaller
+   one or a ceiling may not.
 
 ## Rules that must always hold
 1. Once a kind of line has been learned, my command is never stopped after it for a pause that's no

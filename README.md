@@ -132,31 +132,37 @@ runs with and without a ceiling share a history, and what `--show` lists, are on
 
 **Stopping.** The command is only stopped once its silence is past its last line's allowance, or the
 start's if there's no line yet. If two lines tie for last, it has to be past both. Under `--learn` it's
-never stopped. Otherwise lull checks the silence between any two looks at the output. If it's overdue,
-a stop begins, and the exit code is 124, though it may be 125 if writing the output failed. Which lines
-are the last, printing the report, and that a stop runs to its end and reaches every process are only
-tested.
+never stopped. Otherwise lull checks the silence between any two looks at the output. If it's overdue
+however any unfinished lines turn out, and lull isn't giving one 50 ms to go on, a stop begins. The exit
+code is then 124, though it may be 125 if writing the output failed. Which lines are the last, printing
+the report, and that a stop runs to its end and reaches every process are only tested.
 
 **Time.** lull never counts more silence than the time that has passed. With no noise rule, any output
-that it reads starts the count again. The time between two looks at the output counts in full up to
-0.3 s, and no further. How much of a suspension or of a wait for your reader is left out is only tested.
-Some of that wait does count, so a lot of noise into a slow reader can get a healthy command stopped
-(bug 2 in REVIEWS.md).
+that it reads starts the count again, and the time between two looks at the output counts in full up to
+0.3 s, and no further. With a noise rule, that time is all added to the pause, unless it's over 1.25 s.
+The wait that lull measured for your reader is then left out of what counts toward a stop, and the rest
+counts up to 0.3 s. Measuring that wait, and telling a reader from a file, are only tested.
 
 **Noise.** When lull takes a piece of output for noise, the silence runs on, and the last lines and the
 run's pauses stay as they were. When it takes one for real output, the silence ends. That every piece
 is checked against your rules, and that noise is stopped however it's cut up, are only tested. Taking
-back an unfinished line that proves to be noise never shortens the silence. That this keeps what the
-other stream wrote meanwhile, and when such a line puts off a stop, are only tested.
+back an unfinished line that proves to be noise never shortens the silence. While lull holds that lines
+could still prove to be noise, it only stops a silence that's overdue without them. Finding those lines,
+keeping what the other stream wrote meanwhile, and which of them began too late to put off a stop are
+only tested. So is that a repeat of a good run isn't stopped, however its noise is cut up.
 
 **Learning.** A run is only learned from if the command exited with 0, no output was lost, lull saw no
 interrupting signal, and it never went over 1.25 s between looks. For each template, the run teaches a
 pause at least as long as any that lull counted after it, leaving aside those that depend on an
-unfinished line which could still prove to be noise. A slow reader can make the counted pause much
-shorter than the real one (bug 1 in REVIEWS.md). Saving adds each pause to that template's latest 49,
+unfinished line which could still prove to be noise. A slow reader can make the counted pause shorter than
+the real one, as NOTES.md's third question says. Saving adds each pause to that template's latest 49,
 leaves the other templates as they were, and never replaces a file that it can't read as a history.
 Past 10,000 templates, NOTES.md's exceptions apply, and no others. That a good run is saved, that
 signals get to lull, and that the file survives crashes and runs at the same time are only tested.
+
+**Earlier histories.** When a saved template's padding is taken out, what it becomes has at least as
+many runs, and no shorter a pause for each. That its lines now get that template, and that it gains no
+other runs or pauses than those of the templates that it joins, are only tested.
 
 **Output.** What lull writes to standard output during a run is exactly what it read from the command
 for that stream, in order, or else it counts the output as lost. Lost output never ends in exit code 0,
@@ -173,7 +179,8 @@ that each of them gets it just once, are only tested.
 history, lull tries to start the command. If lull finds that it exited by itself, and no output was
 lost, lull exits with its code. Telling that from a command that was killed, and the codes for one
 that's killed or can't be started, are only tested. So are running a script with no `#!` line, and that
-your arguments and signals reach the command.
+your arguments and signals reach the command. lull asks to catch SIGUSR1 and SIGUSR2 before it starts the
+command. That they then can't end it is only tested.
 
 The proofs take the system's calls and Stet's libraries as they're documented. They don't show that
 lull never panics or hangs: indexes, overflow and the clock's going forward are checked as it runs.
