@@ -39,7 +39,15 @@ pub fn pattern_of(template: Str) -> Str? { template.strip_prefix(step_mark) }
 
 pub data Rules { list: List<Rule> = [] }
 
-pub fn Rules.has_noise(self) -> Bool { @list.any(rule => rule.kind is :noise) }
+pub spec fn Rules.has_noise(self) -> Bool {
+  any rule in @list { rule.kind is :noise }
+}
+
+pub fn Rules.expects_noise(self) -> Bool {
+  claim result == @has_noise()
+
+  @list.any(rule => rule.kind is :noise)
+}
 
 // A real line has its step's template or else its own, which is empty if the line is blank.
 pub type Reading = real(template: Text) | noise(shown: Text)

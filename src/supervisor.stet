@@ -109,7 +109,7 @@ pub fn run(job: Job, edit silences: Watch) -> Outcome {
       processes,
       terminal,
       output: Relay.new(child, processes, terminal),
-      timer: Stopwatch.new(Clock.monotonic(), silences.policy.rules.has_noise()),
+      timer: Stopwatch.new(Clock.monotonic(), silences.policy.rules.expects_noise()),
     }
 
     // Signals have a task of their own, so that they get through while a write waits for its
