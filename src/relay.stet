@@ -114,7 +114,11 @@ fn leads_to_reader(stream: unix.Stream, path: Path) -> Bool {
 }
 
 // Returns how long lull has waited for its readers since the last call.
-pub fn Relay.take_wait(edit self) -> Pause { replace(edit @waited, 0s) }
+pub fn Relay.take_wait(edit self) -> Pause {
+  claim result == old @waited and identical(self, Relay { ..old self, waited: 0s })
+
+  replace(edit @waited, 0s)
+}
 
 // Waits until there may be output, `child` ends or `limit` has passed. Returns how long that took.
 pub fn Relay.wait(self, child: exec.ChildId?, limit: Duration) -> Duration {

@@ -5,6 +5,7 @@ import sockets
 import system
 import tasks
 import ./family { Family }
+import ./history { Pause }
 import ./pty { Pty }
 import ./relay { Relay }
 import ./scripts
@@ -241,7 +242,7 @@ fn Run.look(edit self, edit silences: Watch) -> Int {
   claim has_every_holdup(@timer) and if old @timer.was_held_up { @timer.was_held_up }
   claim @output.is_faithful(old @output)
 
-  @count_lap(edit silences)
+  count_lap(edit @timer, @output.take_wait(), edit silences)
   spec counted = silences
   @output.pass_on((stream, chunk) => {
     invariant silences.keeps_pauses_of(counted)
@@ -261,18 +262,19 @@ fn Run.hear_out(edit self, edit silences: Watch) {
   claim @output.is_faithful(old @output)
 
   // A pause may have run on through noise while lull was writing, until a line that's still unread.
-  if @timer.expects_noise { @count_lap(edit silences) }
+  if @timer.expects_noise { count_lap(edit @timer, @output.take_wait(), edit silences) }
   drain_into(edit silences, edit @output)
-  @count_lap(edit silences)
+  count_lap(edit @timer, @output.take_wait(), edit silences)
 }
 
-fn Run.count_lap(edit self, edit silences: Watch) {
-  proved require @timer.expects_noise == silences.policy.rules.has_noise()
+fn count_lap(edit timer: Stopwatch, waited: Pause, edit silences: Watch) {
+  proved require timer.expects_noise == silences.policy.rules.has_noise()
 
+  claim last Stopwatch.lap returned lap and Watch.pass_time(_, lap) called
   claim silences.keeps_pauses_of(old silences) and has_every_pause(silences)
-  claim has_every_holdup(@timer) and if old @timer.was_held_up { @timer.was_held_up }
+  claim has_every_holdup(timer) and if old timer.was_held_up { timer.was_held_up }
 
-  silences.pass_time(@timer.lap(Clock.monotonic(), @output.take_wait()))
+  silences.pass_time(timer.lap(Clock.monotonic(), waited))
 }
 
 // This is apart from `hear_out` so that the proof can use what `drain` claims of the output.
