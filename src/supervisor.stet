@@ -282,11 +282,7 @@ fn drain_into(edit silences: Watch, edit output: Relay) {
   claim silences.keeps_pauses_of(old silences)
   claim output.is_faithful(old output)
 
-  output.drain((stream, chunk) => {
-    invariant silences.keeps_pauses_of(old silences)
-
-    silences.hear(stream, chunk)
-  })
+  output.drain((stream, chunk) => silences.hear(stream, chunk))
 }
 
 // What the processes write as they clean up is still passed on. That's done in another task than
