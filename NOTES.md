@@ -1,23 +1,8 @@
 # Notes
 
-## Open questions
-1. Should `--ceiling` cut below a remembered pause, or below an `allow` rule's time? Its ticket lowers
-   every learned allowance to the ceiling, but SPEC.md and rule 1 forbid the first, and rule 11 the
-   second. They win: with a remembered pause of 10m, `--ceiling 5m` gives 10m. That leaves no margin,
-   so a run that's slower than all the remembered ones is stopped.
-2. Should a space between two masked parts tell lines apart? Punctuation such as `/`, `*` or `…` is
-   itself masked, so a saved history can't tell `step 9 /12` from `step 9 12`. Making the first like
-   `step 10/12` would also make `cc a.o b.o` like `cc a.c`. So they're only alike where the masks are
-   closed in at both ends, as in `[9 /12]`.
-3. Should a pause be lengthened when its line was read late? lull times a line from when it reads it. If
-   a slow reader holds it back behind earlier output, noise or not, the pause after it is taught that
-   much too short. The ticket behind rule 14 leaves that as it is, since it happens with no rules too
-   (REVIEWS.md, the owner's second point). The default slack covers a lag of up to 5 s, but a smaller
-   one or a ceiling may not.
-
 ## Rules that must always hold
 1. Once a kind of line has been learned, my command is never stopped after it for a pause that's no
-   longer than a remembered one.
+   longer than a remembered one, whatever my rules and my ceiling say.
 2. A kind of line with too little history gets exactly my default, or its `allow` rule's time, even if
    one of its few pauses was longer.
 3. A run that failed, was stopped or was interrupted teaches nothing.
@@ -25,79 +10,70 @@
    code.
 5. When a silence outlasts its allowance, the command and all that it started are stopped, and I'm
    shown the last line beside its usual pauses.
-6. Time that I spend with the job suspended, or not reading its output, isn't held against it.
+6. Time that I spend with the whole job suspended, or not reading its output, noise included, isn't held
+   against it. Suspending the command alone counts as silence.
 7. A crash, or two runs at once, never damages or loses what was learned.
 8. When my reader leaves, a command that keeps writing gets SIGPIPE, with or without `--pty`, and a
    process that isn't the command's never gets it from lull.
-9. Lines whose first 512 bytes differ in unquoted Chinese or Japanese words never share a template, and
-   lines that differ only in their numbers and those numbers' padding do, within README.md's limit,
-   unless one of my rules matches them.
-10. Noise never keeps my command alive, however fast it comes, and the pause that a good run teaches
-    includes the time spent in noise, waits for my reader and all. Waiting for my reader to take noise
-    never counts toward a stop, so a flood into a slow reader may be stopped late.
-11. No rule makes a learned allowance shorter than a remembered pause, and I'm never stopped within the
-    time that I allowed for the last line.
+9. Unless one of my rules matches them, lines whose first 512 bytes differ in unquoted Chinese or Japanese
+   words never share a template, and lines that differ only in their numbers and those numbers' padding
+   do. Both hold within README.md's limits: for one, Chinese between two quotations is masked if the
+   first quote follows a Latin letter.
+10. Noise never keeps my command alive, however fast it comes, though by rule 6 a flood into a slow reader
+    may be stopped late. The pause that a good run teaches includes the time spent in noise, waits for
+    my reader and all.
+11. I'm never stopped within the time that I allowed for the last line, whatever my ceiling is.
 12. A ceiling never makes an allowance longer than it would be without one.
 13. A history from an earlier version of lull loses no line's longest remembered pause.
 14. A run that repeats a remembered good run's output and pauses is never stopped by a learned allowance
-    because of noise, however its lines are cut up or slowly read.
+    because of noise, however its lines are cut up or slowly read. But a line is timed from when lull
+    reads it. So a slow reader can teach the pause after it too short, with noise or without, which a
+    small slack or a low ceiling may not cover.
 15. Once my command has started, neither SIGUSR1 nor SIGUSR2 ends lull itself. After the command has
     ended, they change neither the exit code nor what's learned.
 
 ## Other rules
 Lines and pauses
-- Any output on either stream ends a silence, unless it's noise. Waiting for the user to type is silence.
 - The start of a run is a template of its own, and the pause between the last line and the exit counts.
+- Waiting for the user to type is silence.
 - A line counts before it has ended, and a carriage return ends one. A blank line leaves the line
-  before it in force. Colors don't count, and nor does anything after a line's first 512 bytes.
-- A number is made of the digits 0 to 9, so `三` and the full-width `３` aren't numbers. One that grows
-  by a digit moves the cut at 512 bytes, which can change a longer line's template.
-- Only U+3000 to U+9FFF count as Chinese or Japanese. Half-width katakana and the rare characters
-  outside that range are masked with a number that they touch, as other letters are.
-- Punctuation beyond ASCII and that range, such as the full-width `：`, is masked with a masked part
-  that it's beside, even across spaces.
-- If the two streams' latest lines came within 50 ms, both are the last line. The pause is remembered
-  for both, the larger allowance applies, and the report shows both. Time that lull spends passing
-  output on isn't part of the 50 ms, since it can't tell in which order lines came meanwhile.
+  before it in force.
+- Templates and patterns see a line's first 512 bytes, with no colors, no spaces at either end and a space
+  for each tab. So a pattern with a tab inside it matches nothing, and a number that grows by a digit
+  moves the cut, which can change a longer line's template.
+- A number is made of the digits 0 to 9, so `三` and the full-width `３` aren't numbers.
+- Half-width katakana and the rare Chinese characters outside U+3000 to U+9FFF are masked with a number
+  that they touch, as other letters are. Punctuation beyond ASCII and that range, such as the full-width
+  `：`, is masked with a masked part that it's beside, even across spaces.
+- If the two streams' latest lines came within 50 ms, they tie for last. The pause is remembered for
+  both, and the report shows both. Time that lull spends passing output on isn't part of the 50 ms,
+  since it can't tell in which order lines came meanwhile. But lines with over a quarter of a second of
+  noise between them, apart from waits for a reader, never tie.
 - A stop can come up to a quarter of a second after the allowance runs out.
 
-Rules
+Rules and the ceiling
 - A rules file is read as UTF-8, without any byte-order mark. A byte that isn't UTF-8 stands for U+FFFD,
-  there and in a line. A bad file gives 125 under `--show` and `--forget` too.
-- A pattern sees a line's first 512 bytes, with no colors, no spaces at either end and a space for each
-  tab. So a pattern with a tab inside it matches nothing.
+  there and in a line.
+- A bad rules file, or a bad or zero ceiling, gives 125 under `--show` and `--forget` too.
 - A step is learned apart from every template and other rule, and counts toward the 10,000 templates.
+- Only an allowance that was longer and now equals the ceiling is marked `(ceiling)`. One that stays above
+  the ceiling is marked as learned, or as its rule's.
+
+Noise
 - A noise line's ending, and blank lines straight after it on its stream, are noise. If only those came
   during a silence, the report shows the latest noise that had text.
-- An unfinished line counts as what it matches so far. Once that's noise, the silence, the last line and
-  what's learned are as if it had never come. If it grows into a real line after all, it counts from then.
-- While it could still become noise, a stop has to be overdue both with it and without it. With such a
-  line on each stream, that goes for all four ways. The report counts those lines.
-- The exception: if a silence had noise in it and was past its allowance before an unfinished line
-  began, that line doesn't put off the stop while it could still become noise.
+- If an unfinished line on each stream could still become noise, a stop has to be overdue in all four
+  ways that they can turn out. The report counts such lines, unless they began too late to put it off.
 - If a line comes to match a noise rule before it has ended, a stop that wasn't due waits 50 ms for the
-  rest of it.
+  rest of it. If it grows into a real line after all, it counts from then.
 - With a noise rule, no time that lull spends writing to a pipe, a socket or a terminal counts toward a
   stop, whatever it's writing. A file or another device has no reader, so writing to it counts.
-- Lines with over a quarter of a second of noise between them, apart from such waits, are never both the
-  last line.
-
-The ceiling
-- `--ceiling` lowers a learned allowance to the largest of the ceiling, its longest remembered pause and
-  its `allow` rule's time. It's only for that run, and has no say in which history is used.
-- Only an allowance that was longer and now equals the ceiling is marked `(ceiling)`, even if that's its
-  rule's time too. One that stays above the ceiling is marked as learned, or `(rule)` at its rule's time.
-- A bad or zero ceiling gives 125 under `--show` and `--forget` too.
 
 Learning
-- A run teaches nothing if lull got SIGINT, SIGQUIT, SIGTERM or SIGHUP, or couldn't write all the
-  output, even if the command exits with 0.
-- Nor does it if lull was suspended or kept waiting by its reader for over 1.25 s at a stretch, and
-  lull says so. Such a stretch counts as at most 0.3 s of silence. So does a shorter one, except that
-  with a noise rule it's taught in full, whether or not that pause has noise in it.
-- `--learn` is the way to teach a step that has become slower. Without it, the step is stopped each time.
-- Each command line in each folder has its own history, unless it's given a `--name`. Runs with `--pty`
-  have a separate one.
+- A run teaches nothing if lull got SIGINT, SIGQUIT, SIGTERM or SIGHUP, even if the command exits with 0.
+- If lull was suspended or kept waiting by its reader for over 1.25 s at a stretch, it says that the run
+  taught nothing. Such a stretch counts as at most 0.3 s of silence.
+- Runs with `--pty` have a separate history.
 - Past 10,000 templates in a run, a new one is only remembered if a pause of 1 s or more follows it.
   A history with over 10,000 forgets those that weren't in the latest run, unless they have such a
   pause and were in one of the last 50.
@@ -113,18 +89,15 @@ Learning
 The command
 - If lull's standard output and error lead to one place, the command's share a pipe and keep their
   order. Otherwise `--pty` is only for standard output.
-- If output can't be written, for whatever reason, the command gets a broken pipe. Unless standard
-  output's reader just left, lull doesn't then exit with 0.
-- Under `--pty`, that's README.md's one SIGPIPE. A process that lives through it or wasn't sent it gets
-  write errors from then on. An orphan that holds the terminal moments later, up to about 0.1 s, may
-  get it too, since lull can't tell it from one that was started just before.
-- SIGINT, SIGQUIT, SIGTERM, SIGHUP, SIGUSR1 and SIGUSR2 are forwarded to the command itself. The
-  first two aren't while both are in a terminal's foreground group, since the keyboard sends them to
-  both. So `kill -INT` isn't forwarded then either. Any other of these that's sent to the whole process
-  group can reach the command twice.
-- If the command has ended within 5 s of a SIGINT, SIGQUIT, SIGTERM or SIGHUP, a stalled reader gets
-  2 s more. Otherwise lull waits for its reader, until the next such signal. A stop that has begun is
-  finished first.
+- If output can't be written, for whatever reason, the command gets a broken pipe. Under `--pty`, a
+  process that lives through its one SIGPIPE gets write errors from then on. An orphan that holds the
+  terminal moments later, up to about 0.1 s, may get the signal too, since lull can't tell it from one
+  that was started just before.
+- SIGINT, SIGQUIT, SIGTERM and SIGHUP are forwarded to the command itself. Like SIGINT, SIGQUIT isn't
+  while both are in a terminal's foreground group, since the keyboard sends it to both. Any other
+  forwarded signal that's sent to the whole process group can reach the command twice.
+- If the command has ended within 5 s of one of those four, a stalled reader gets 2 s more. Otherwise
+  lull waits for its reader, until the next such signal. A stop that has begun is finished first.
 - If lull is killed, or gets another fatal signal, the command gets SIGKILL, and its children run on.
 - A command that moves to its own process group, as `timeout` does, is in the background, as it would
   be in a script. It can't read the terminal, and Ctrl-Z doesn't suspend it.

@@ -155,7 +155,7 @@ only tested. So is that a repeat of a good run isn't stopped, however its noise 
 interrupting signal, and it never went over 1.25 s between looks. For each template, the run teaches a
 pause at least as long as any that lull counted after it, leaving aside those that depend on an
 unfinished line which could still prove to be noise. A slow reader can make the counted pause shorter than
-the real one, as NOTES.md's third question says. Saving adds each pause to that template's latest 49,
+the real one, as NOTES.md's rule 14 says. Saving adds each pause to that template's latest 49,
 leaves the other templates as they were, and never replaces a file that it can't read as a history.
 Past 10,000 templates, NOTES.md's exceptions apply, and no others. That a good run is saved, that
 signals get to lull, and that the file survives crashes and runs at the same time are only tested.
