@@ -120,6 +120,23 @@ processes whose standard output or error is then that terminal gets one SIGPIPE.
 - One whose output is redirected just then, as `sh`'s can be while it runs `check >/dev/null`, only gets
   write errors. So does one that lull may not look into, as under sudo.
 
+## Limits
+- Chinese or Japanese between two quotations is masked if the first quote follows a Latin letter, as in
+  `Pod"web1"正在检查"app"`.
+- Lines that differ only in quotations share a template, as JSON logs do. So a new `{"msg":"linking"}`
+  gets the allowance that `{"msg":"checking"}` has learned, and not the default.
+- A spinner that redraws itself with no carriage return is one endless line, so a noise rule can miss it,
+  or go on matching after the work has begun. Under `2>&1`, noise with no line ending swallows the real
+  line that follows it.
+- Suspending the command alone, as with `pkill -STOP make`, counts as silence, and lull keeps a core busy
+  meanwhile. Suspend the whole job, as Ctrl-Z does.
+- A command that outlives its reader, as by ignoring SIGPIPE, can be stopped as silent.
+- SIGTERM to lull only goes to the command itself, so it can leave the command's children running.
+- A flood on one stream can keep the other stream's old line tied for last. A hang then gets the larger
+  of the two allowances.
+- An `allow` time can't have a space in it. Write `1h30m`, since `allow 1h 30m Up*` makes `30m` part of
+  the pattern, with no warning.
+
 ## What's proved
 Each of these holds for every input, and is followed by where its proof stops. All of them start from
 the options, rules, history and lines as lull has read them. Parsing, finding and reading the right
