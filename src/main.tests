@@ -1,30 +1,48 @@
 // These tests run the real main on a simulated machine, with scripted commands and simulated time.
-// The scripts in test/ use real processes.
+// This file has the tests of running and stopping a command, and the helpers that it shares with
+// the other subjects, in end_to_end/. The scripts in test/ use real processes.
 import bytes
-import codec
 import exec { Script, ScriptStep }
-import tasks
 import server/scenarios {
-  CommandResult, check_concurrent, power_loss, read_file, read_file_bytes, run_command,
-  set_disk_fault, start_command, wait, write_file,
+  CommandResult, read_file_bytes, run_command, start_command, wait, write_file,
 }
 
 with scenarios
 
-fn with_lull(scene: fn()) {
-  scenarios.run(
-    main,
-    autostart: false,
-    settings: ["HOME=/home/ann"],
-    files: [("/proc/version", "")],
-    scene,
-  )
+pub fn with_lull(settings: [Str] = ["HOME=/home/ann"], scene: fn()) {
+  scenarios.run(main, autostart: false, settings: settings, files: [("/proc/version", "")], scene)
 }
 
 // Runs lull on a command named build, which takes these steps.
-fn run_build(steps: [ScriptStep], options: Str = "", code: Int = 0) -> CommandResult {
+pub fn run_build(steps: [ScriptStep], options: Str = "", code: Int = 0) -> CommandResult {
   Exec.register_once("build", Script { steps, code })
   run_command("{options} build")
+}
+
+// A build that pauses for this long in its checks, and then while it links.
+pub fn build(checking: Duration, linking: Duration) -> List<ScriptStep> {
+  [:stdout("check 1 of 9\n"), :sleep(checking), :stdout("linking out/app\n"), :sleep(linking)]
+}
+
+// Three good runs, which are enough to learn the build.
+pub fn train(options: Str = "") {
+  for checking in [1s, 2s, 1s] {
+    expect run_build(build(checking, 1s), options).exit_code == 0
+  }
+}
+
+// Whether a hang in the checks is caught long before the default.
+pub fn has_learned(options: Str = "") -> Bool {
+  run_build(build(20s, 0s), options, code: 1).exit_code == 124
+}
+
+// A run of the build, with the history that `remembered_run_count` reads.
+pub const one_run = "--state state --name ci build"
+
+// How many runs the history has, or none if it can't be read.
+pub fn remembered_run_count() -> Int? {
+  saved = try read_file_bytes("state/{store.file_name(:named("ci"))}")
+  (try bytes.try_decode<History>(saved)).pauses_after("linking *").size
 }
 
 test "each stream's output and the exit code pass through" (writes: List<(Bool, Text)>, code: u8) {
@@ -107,22 +125,6 @@ test "a command that ignores SIGTERM is heard out for the grace period, and then
     expect result.stderr.contains("last line:    a\n")
     expect 13s < Clock.monotonic() - began < 14s
   })
-}
-
-// A build that pauses for this long in its checks, and then while it links.
-fn build(checking: Duration, linking: Duration) -> List<ScriptStep> {
-  [:stdout("check 1 of 9\n"), :sleep(checking), :stdout("linking out/app\n"), :sleep(linking)]
-}
-
-fn train(options: Str = "") {
-  for checking in [1s, 2s, 1s] {
-    expect run_build(build(checking, 1s), options).exit_code == 0
-  }
-}
-
-// Whether a hang in the checks is caught long before the default.
-fn has_learned(options: Str = "") -> Bool {
-  run_build(build(20s, 0s), options, code: 1).exit_code == 124
 }
 
 test "ten silent minutes are fine while linking, and ten seconds aren't during the checks" {
@@ -248,102 +250,6 @@ test "--learn lets a step that has become slower finish, and be learned" {
   })
 }
 
-test "each command line, name and state folder has its own history" {
-  with_lull(() => {
-    train()
-    expect not has_learned("--name ci") and not has_learned("--state other")
-    Exec.register("build", Script { steps: build(20s, 0s) }, ["all"])
-    expect run_command("build all").exit_code == 0
-
-    train("--name ci")
-    expect run_command("--name ci build all").exit_code == 124
-  })
-}
-
-test "runs at the same time all count" {
-  with_lull(() => {
-    Exec.register("build", Script { steps: build(1s, 1s) })
-    expect tasks.map_index(3, _ => run_command("build").exit_code) == [0, 0, 0]
-    Exec.scripts.clear()
-    expect has_learned()
-  })
-}
-
-test "a damaged history is reported and left alone, and the command still runs" {
-  with_lull(() => {
-    file = "state/{store.file_name(:named("ci"))}"
-    write_file(file, "nonsense")
-    result = run_build([:stdout("a\n")], "--state state --name ci")
-    expect result.exit_code == 0 and result.stdout == "a\n"
-    expect result.stderr.contains("can't read the history")
-    expect result.stderr.contains("can't remember this run's pauses")
-    expect read_file(file) == "nonsense"
-
-    expect run_command("--state state --name ci --show build").exit_code == 125
-    expect run_command("--state state --name ci --forget build") == CommandResult {}
-    expect run_build([], "--state state --name ci") == CommandResult {}
-  })
-}
-
-test "with no home folder, the command still runs, is watched and keeps its exit code" {
-  scenarios.run(main, autostart: false, settings: [], files: [("/proc/version", "")], () => {
-    for code in [0, 3] {
-      expect run_build([:stdout("hi\n")], code: code) == CommandResult {
-        exit_code: u8(code),
-        stdout: "hi\n",
-        stderr: "lull: can't find the history, so every line gets the default and nothing is "
-          + "learned: HOME: it isn't set, so use --state\n",
-      }
-    }
-
-    expect run_build([:sleep(11s)], "-d 10s").exit_code == 124
-    expect run_build([], "--state state") == CommandResult {}
-
-    // These are about nothing but the history.
-    expect run_command("--show build").exit_code == 125
-    expect run_command("--forget build").exit_code == 125
-  })
-}
-
-test "a full disk costs the lesson, and not the run or the history" {
-  with_lull(() => {
-    train()
-    set_disk_fault(:full)
-    result = run_build(build(1s, 1s))
-    expect result.exit_code == 0 and result.stderr.contains("can't remember")
-    set_disk_fault(:ok)
-    expect has_learned()
-  })
-}
-
-test "a signal reaches the command, and the run teaches nothing even if it exits with 0" {
-  with_lull(() => {
-    for ignores_signals in [false, true] {
-      Exec.register_once("build", Script { steps: build(2s, 1s), ignores_signals })
-      process = start_command("build")
-      wait(1s)
-      process.signal(:term)
-      expect process.wait_for_exit(1m) == if ignores_signals { 0 } else { 143 }
-    }
-
-    expect Exec.signals == [:term, :term]
-    expect not has_learned("--min-runs 1")
-  })
-}
-
-test "all six signals are forwarded, and only SIGUSR1 and SIGUSR2 leave a lesson" {
-  kind: unix.SignalKind = each(:int, :quit, :term, :hup, :usr1, :usr2)
-  with_lull(() => {
-    Exec.register_once("build", Script { steps: build(2s, 1s), ignores_signals: true })
-    process = start_command("build")
-    wait(1s)
-    process.signal(kind)
-    expect process.wait_for_exit(1m) == 0
-    expect Exec.signals == [kind]
-    expect has_learned("--min-runs 1") == (kind is :usr1 | :usr2)
-  })
-}
-
 test "a run whose reader left teaches nothing" {
   with_lull(() => {
     Exec.register_once("build", Script { steps: build(2s, 0s), ignores_signals: true })
@@ -352,68 +258,6 @@ test "a run whose reader left teaches nothing" {
     process.close_output()
     expect process.wait_for_exit(1m) == 0
     expect not has_learned("--min-runs 1")
-  })
-}
-
-test "--show prints what has been learned, and --forget erases it" {
-  with_lull(() => {
-    train()
-    expect run_build([:stdout("\tnew 'step'\n"), :sleep(3s)]).exit_code == 0
-    expect run_command("--show build") == CommandResult {
-      stdout: """
-        ALLOWANCE         USUAL PAUSES                               AFTER
-        5s                2ms to 2ms, typically 2ms, in 4 good runs  (the start)
-        9s                1s to 2s, typically 1s, in 3 good runs     check * of *
-        7s                1s to 1s, typically 1s, in 3 good runs     linking *
-        15m00s (default)  3s, in 1 good run                          new *
-
-        """,
-    }
-
-    for _ in 0..2 { expect run_command("--forget build") == CommandResult {} }
-    expect run_command("--show build").stdout == "Nothing has been learned about this command.\n"
-    expect Exec.calls.size == 4
-    expect run_command("--show --forget build").exit_code == 125
-  })
-}
-
-// How many runs the history has, or none if it can't be read.
-fn remembered_run_count() -> Int? {
-  saved = try read_file_bytes("state/{store.file_name(:named("ci"))}")
-  (try bytes.try_decode<History>(saved)).pauses_after("linking *").size
-}
-
-test "after a crash or a disk fault, the history is the old one or the new one" {
-  with_lull(() => {
-    Exec.register("build", Script { steps: build(0s, 0s) })
-    expect run_command("--state state --name ci build").exit_code == 0
-    simulate(() => { _ = run_command("--state state --name ci build") })
-    count = remembered_run_count() else panic("the history is damaged")
-    expect count is 1 | 2
-    expect run_command("--state state --name ci build").exit_code == 0
-    expect remembered_run_count() == count + 1
-  })
-}
-
-const one_run = "--state state --name ci build"
-const show_history = "--state state --name ci --show build"
-
-test "two runs both count, wherever one comes in the other's saving" {
-  with_lull(() => {
-    Exec.register("build", Script { steps: build(1s, 1s) })
-    if each(false, true) { expect run_command(one_run).exit_code == 0 }
-    check_concurrent(one_run, one_run, reads: [show_history])
-  })
-}
-
-test "a lesson that was saved outlasts a power loss" {
-  with_lull(() => {
-    Exec.register("build", Script { steps: build(0s, 0s) })
-    for count in 1..=2 {
-      expect run_command(one_run) == CommandResult { stdout: "check 1 of 9\nlinking out/app\n" }
-      power_loss()
-      expect remembered_run_count() == count
-    }
   })
 }
 
@@ -724,32 +568,6 @@ test "a slow step keeps its allowance when its counter's padding changes" {
   })
 }
 
-// The last version saved this. It has three quick runs of "[ *] cc *", one of 8 s after "[*] cc *",
-// and one of 2 s after the step.
-const padded_history =
-  "gpouYmIDaECCw6fR1+kDMQXWAxMDA0lbICpdIGNjICqCw6fR10MAZV8DSFsqXSBjYyAqgsOn0dfq"
-    + "AdkYegABSQpVcCAqIDogKoLDp9HX6gGgix4AAQ=="
-
-test "a history that was saved with its padding keeps what it has learned" {
-  with_lull(() => {
-    step = "step Up * : *"
-    write_file("rules", step)
-    write_file(
-      "state/{store.file_name(:named("ci"), given: rules.parse(step))}",
-      codec.from_base64(padded_history) else panic("it's base64"),
-    )
-
-    options = "--state state --name ci --rules rules"
-    expect run_command("{options} --show build").stdout.lines()[2..] == [
-      "21s               0ms to 8s, typically 0ms, in 3 good runs   [*] cc *",
-      "15m00s (default)  2s, in 1 good run                          rule: Up * : *",
-    ]
-
-    expect run_build([:stdout("[ 9/12] cc big.c\n"), :sleep(8s)], options).exit_code == 0
-    expect run_command("{options} --show build").stdout.contains("in 4 good runs    [*] cc *")
-  })
-}
-
 // Runs a check whose first try takes this long, and proves to be noise.
 fn check_db(first_try: Duration) -> CommandResult {
   steps: List<ScriptStep> = [
@@ -786,34 +604,5 @@ test "a line that's only noise between two of its writes keeps its own allowance
       steps: List<ScriptStep> = [:stdout("start\nChecking db... "), :sleep(8s)]
       expect run_build(steps + rest, "--min-runs 1 --rules rules").exit_code == 0
     }
-  })
-}
-
-// The simulated machine takes 2 ms to read a signal, so these come as fast as it can keep up with.
-test "SIGUSR1 and SIGUSR2 change nothing, at any moment after the command has started" {
-  kind: unix.SignalKind = each(:usr1, :usr2)
-  (linking, code, expected) = each((10ms, 0, 0), (10ms, 3, 3), (1h, 0, 124))
-  with_lull(() => {
-    Exec.register_once("build", Script { steps: build(0s, linking), code, ignores_signals: true })
-    process = start_command("-d 100ms --grace 50ms {one_run}")
-    while process.stdout().is_empty() { wait(1ms) }
-    while process.exit_code() is none {
-      process.signal(kind)
-      wait(3ms)
-    }
-
-    expect process.exit_code() == expected
-    expect remembered_run_count() == if expected == 0 { 1 } else { none }
-  })
-}
-
-test "a command that dies of SIGUSR1 or SIGUSR2 is reported by its code" {
-  kind: unix.SignalKind = each(:usr1, :usr2)
-  with_lull(() => {
-    Exec.register_once("build", Script { steps: build(2s, 0s) })
-    process = start_command(one_run)
-    wait(1s)
-    process.signal(kind)
-    expect process.wait_for_exit(1m) == 128 + kind.number and remembered_run_count() is none
   })
 }
