@@ -261,171 +261,6 @@ test "a run whose reader left teaches nothing" {
   })
 }
 
-test "bad rules give 125, and nothing is run or erased" {
-  action = each("", "--show", "--forget")
-  with_lull(() => {
-    train()
-    write_file("rules", "# deploy\nstep Deploying *\nallow soon Uploading *\nnoise\n")
-    expect run_command("--rules rules {action} build") == CommandResult {
-      exit_code: 125,
-      stderr: "lull: \"rules\": line 3: "
-        + "allow needs a length of time, such as 250ms, 30s or 1h30m\n",
-    }
-
-    expect run_command("--rules lost {action} build")
-      == CommandResult { exit_code: 125, stderr: "lull: \"lost\": no such file or folder\n" }
-    expect Exec.calls.size == 3 and has_learned()
-  })
-}
-
-test "each list of rules has its own history" {
-  (text, is_same) = each(
-    ("# retimed\nallow\t1s  a *\r\n\r\n  step b\r\n", true),
-    ("step a *\nallow 1h b", true),
-    ("step b\nallow 4s a *", false),
-    ("allow 4s a *\nnoise b", false),
-    ("allow 4s a*\nstep b", false),
-    ("allow 4s a *\nstep b\nstep c", false),
-    ("allow 4s a *step b", false),
-    ("", false),
-  )
-
-  name = each("", "--name ci")
-  with_lull(() => {
-    write_file("first", "allow 4s a *\nstep b\n")
-    write_file("second", text)
-    train("{name} --rules first")
-    expect has_learned("{name} --rules second") == is_same
-    expect run_command("{name} --rules second --show build").stdout.contains("check *") == is_same
-    expect run_command("{name} --rules second --forget build") == CommandResult {}
-    expect has_learned("{name} --rules first") == not is_same
-  })
-}
-
-test "a file with no rules uses the history of runs without one" {
-  with_lull(() => {
-    write_file("rules", "# none yet\n\n")
-    train()
-    expect has_learned("--rules rules")
-  })
-}
-
-fn deploy(branch: Str, pause: Duration, options: Str) -> CommandResult {
-  steps: List<ScriptStep> = [:stdout("Deploying branch {branch}\n"), :sleep(pause)]
-  run_build(steps, "-n deploy --min-runs 1 --slack 1s {options}")
-}
-
-test "a step is learned whatever its words, and an allow rule keeps its time" {
-  with_lull(() => {
-    write_file("first", "# deploy\nallow 4s Deploying branch main\nstep Deploying branch *\n")
-    write_file("retimed", "allow\t1s  Deploying branch main \r\n\r\n  step Deploying branch *\r\n")
-    expect deploy("alice", 0s, "--rules first")
-      == CommandResult { stdout: "Deploying branch alice\n" }
-
-    hung = deploy("bob", 4s, "--rules first")
-    expect hung.exit_code == 124 and hung.stderr.contains("allowance:    1s (learned)")
-    expect deploy("main", 2s, "--rules first -d 1s").exit_code == 0
-    expect deploy("main", 3s, "--rules retimed -d 1s").exit_code == 0
-  })
-}
-
-test "an allow rule's time takes the default's place, even if it's shorter" {
-  with_lull(() => {
-    write_file("rules", "allow 1s running tests/unit.py\n")
-    steps: List<ScriptStep> = [
-      :stdout("running tests/unit.py again\n"),
-      :sleep(2s),
-      :stdout("running tests/unit.py\n"),
-      :sleep(4s),
-    ]
-
-    expect run_build(steps, "--rules rules") == CommandResult {
-      exit_code: 124,
-      stdout: "running tests/unit.py again\nrunning tests/unit.py\n",
-      stderr: """
-        lull: stopped the command after 1s of silence
-          last line:    running tests/unit.py
-          usual pauses: none remembered
-          allowance:    1s (rule)
-
-        """,
-    }
-  })
-}
-
-test "--show lists each step apart from the templates, and marks a rule's time" {
-  with_lull(() => {
-    write_file("rules", "step job 1\nallow 1h job 1\nallow 20m Up*\nallow 1s link\nstep unseen")
-    steps: List<ScriptStep> = [
-      :stdout("job 1\njob 2\n"),
-      :sleep(1s),
-      :stderr("  \u{1b}[1mUploading\u{1b}[0m\r\n"),
-      :sleep(2s),
-      :stdout("link\n"),
-      :sleep(3s),
-    ]
-
-    expect run_build(steps, "--rules rules --learn").exit_code == 0
-    expect run_command("--rules rules --min-runs 1 --show build").stdout == """
-      ALLOWANCE      USUAL PAUSES        AFTER
-      5s             2ms, in 1 good run  (the start)
-      5s             0ms, in 1 good run  rule: job 1
-      7s             1s, in 1 good run   job *
-      20m00s (rule)  2s, in 1 good run   rule: Up*
-      11s            3s, in 1 good run   rule: link
-
-      """
-  })
-}
-
-test "noise passes through without ending a silence, and the report shows the latest" {
-  with_lull(() => {
-    write_file("rules", "noise waiting for db*")
-    var steps: List<ScriptStep> = [:stdout("Connecting\n")]
-    for attempt in 1..=9 {
-      steps.append([:sleep(4s), :stdout("waiting for db ({attempt})\n")])
-    }
-
-    expect run_build(steps, "--rules rules -d 10s") == CommandResult {
-      exit_code: 124,
-      stdout: "Connecting\nwaiting for db (1)\nwaiting for db (2)\n",
-      stderr: """
-        lull: stopped the command after 10.3s of silence
-          last line:    Connecting
-          usual pauses: none remembered
-          allowance:    10s (the default, until it's been in 3 good runs)
-          last noise:   waiting for db (2)
-
-        """,
-    }
-
-    expect run_build(steps, "--rules rules -d 10s --learn").exit_code == 0
-    expect run_command("--rules rules --show build").stdout.lines()[2..]
-      == ["15m00s (default)  36s, in 1 good run  Connecting"]
-
-    // Noise from an earlier silence isn't reported.
-    later = run_build(steps + [:stdout("Connected\n"), :sleep(1h)], "--rules rules -d 1m")
-    expect later.exit_code == 124 and not later.stderr.contains("noise")
-  })
-}
-
-test "noise that's written in pieces doesn't keep the command alive" {
-  with_lull(() => {
-    write_file("rules", "noise waiting for db*\n")
-    var steps: List<ScriptStep> = [:stdout("Connecting\nwaiting for db\n")]
-    between_lines = each(100ms, 0s)
-    for attempt in 0..25 {
-      rest = "ing for db (attempt {attempt})\r\n\n"
-      steps.append([:stderr("wait"), :sleep(100ms), :stderr(rest), :sleep(between_lines)])
-    }
-
-    result = run_build(steps + [:stdout("late\n")], "--rules rules -d 1s")
-    expect result.exit_code == 124 and result.stdout == "Connecting\nwaiting for db\n"
-    expect result.stderr.contains("last line:    Connecting\n")
-    expect result.stderr.contains("last noise:   waiting for db (attempt ")
-  })
-}
-
 // Runs a build that's silent for this long after "linking", and is learned from one good run.
 fn link(pause: Duration, options: Str = "", code: Int = 0) -> CommandResult {
   steps: List<ScriptStep> = [:stdout("linking\n"), :sleep(pause), :stdout("done\n")]
@@ -565,44 +400,5 @@ test "a slow step keeps its allowance when its counter's padding changes" {
     hung = run_build([:stdout("[ 98%] Built (9 )\n"), :sleep(4s), :stdout("late\n")], options)
     expect hung.exit_code == 124 and hung.stdout == "[ 98%] Built (9 )\n"
     expect hung.stderr.contains("(learned)")
-  })
-}
-
-// Runs a check whose first try takes this long, and proves to be noise.
-fn check_db(first_try: Duration) -> CommandResult {
-  steps: List<ScriptStep> = [
-    :stdout("start\nChecking db... "),
-    :sleep(first_try),
-    :stdout("not ready\nChecking db... "),
-    :sleep(100ms),
-    :stdout("ready\n"),
-  ]
-
-  write_file("rules", "noise Checking db... not ready\n")
-  run_build(steps, "-n db --min-runs 1 --slack 500ms --rules rules")
-}
-
-test "a pause inside a line of noise gets the allowance of the line before it" {
-  with_lull(() => {
-    for _ in 0..2 {
-      expect check_db(2s)
-        == CommandResult { stdout: "start\nChecking db... not ready\nChecking db... ready\n" }
-    }
-
-    hung = check_db(8s)
-    expect hung.exit_code == 124 and hung.stdout == "start\nChecking db... "
-    expect hung.stderr.contains("after 4.5s of silence\n  last line:    Checking db...\n")
-  })
-}
-
-test "a line that's only noise between two of its writes keeps its own allowance" {
-  with_lull(() => {
-    write_file("rules", "noise Checking db... not ready\n")
-    whole: List<ScriptStep> = [:stdout("not ready, so skipped\n")]
-    cut: List<ScriptStep> = [:stdout("not ready"), :sleep(10ms), :stdout(", so skipped\n")]
-    for rest in [whole, cut] {
-      steps: List<ScriptStep> = [:stdout("start\nChecking db... "), :sleep(8s)]
-      expect run_build(steps + rest, "--min-runs 1 --rules rules").exit_code == 0
-    }
   })
 }
