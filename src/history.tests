@@ -51,7 +51,7 @@ test "a pause is remembered for 50 runs that have its template" {
 }
 
 // A run with more templates than there's room for, between a quick step and a slow one.
-fn noisy_lesson(run: Int) -> Lesson {
+fn overfull_lesson(run: Int) -> Lesson {
   var lesson = Lesson.new()
   lesson.note("check", 1ms)
   for name in 0..2 * many_templates { lesson.note("name {run} {name}", 999ms) }
@@ -63,7 +63,7 @@ fn noisy_lesson(run: Int) -> Lesson {
 test "endless new templates don't fill memory, or crowd out the steps that matter" {
   var history = History.new()
   history.learn_run([("rare and slow", 9m), ("rare and quick", 0s)])
-  for run in 0..3 { history.learn(noisy_lesson(run)) }
+  for run in 0..3 { history.learn(overfull_lesson(run)) }
   expect history.templates.size == many_templates + 2
   expect history.pauses_after("check") == [2ms, 2ms, 2ms]
   expect history.pauses_after("link") == [1s, 1s, 1s]
@@ -73,7 +73,7 @@ test "endless new templates don't fill memory, or crowd out the steps that matte
   for _ in 0..46 { history.learn_run([]) }
   expect history.pauses_after("rare and slow") == [9m]
   history.learn_run([])
-  history.learn(noisy_lesson(3))
+  history.learn(overfull_lesson(3))
   expect history.pauses_after("rare and slow").is_empty()
 }
 

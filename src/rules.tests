@@ -37,7 +37,7 @@ test matches {
   "正在*文件", "正在检查3个文件" => true
 }
 
-// The ticket's words, tried in every way.
+// Matches by trying every length of text for each star. Any other byte stands for itself.
 fn model_matches(pattern: [u8], line: [u8]) -> Bool {
   first = pattern.first() else return line.is_empty()
   if first != '*' {

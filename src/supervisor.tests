@@ -67,17 +67,15 @@ test "a reader that was slow for a moment doesn't get the link step stopped" {
   expect supervise(Script { steps }, 1s, known).0.ending is :exited(0)
 }
 
+// Lines that "noise waiting*" matches, of 10 KB each. Thirty of them fill five reads.
+fn noise_lines(count: Int) -> Text { "waiting{".".repeat(9992)}\n".repeat(count) }
+
 // Supervises this much noise, which the start's allowance of about 5 s has to cover.
 fn flood(megabytes: Int, reader_delay: Duration, pause: Duration) -> (Outcome, Watch) {
   var known = History.new()
   known.learn(Watch.new(History.new(), policy).finish())
-  noise = "waiting{".".repeat(9992)}\n".repeat(100 * megabytes)
-  supervise(
-    Script { steps: [:stdout(noise), :sleep(pause)] },
-    reader_delay,
-    known,
-    "noise waiting*",
-  )
+  steps: List<ScriptStep> = [:stdout(noise_lines(100 * megabytes)), :sleep(pause)]
+  supervise(Script { steps }, reader_delay, known, "noise waiting*")
 }
 
 test "a reader that's slow to take the noise doesn't get the command stopped, or hide a hang" {
@@ -90,16 +88,13 @@ test "a reader that's slow to take the noise doesn't get the command stopped, or
 // How long a reader takes over each write, up to well past a hold-up.
 type Micros = Int where 0 <= it <= 2_000_000
 
-// Lines of noise that fill five reads.
-fn much_noise() -> Text { "waiting{".".repeat(9992)}\n".repeat(30) }
-
 test "no wait for the reader to take noise counts toward a stop, and a hang after it does" (
   delay: Micros,
   ends_in_noise: Bool,
 ) {
   sim.set_max_delay(0ms)
   given = "noise waiting*\nallow 1us start"
-  text = "start\n{much_noise()}{if ends_in_noise { "" } else { "start\n" }}"
+  text = "start\n{noise_lines(30)}{if ends_in_noise { "" } else { "start\n" }}"
   (outcome, _) = supervise(Script { steps: [:stdout(text)] }, 1us * delay, given: given)
   expect outcome.ending is :exited(0)
 
@@ -112,7 +107,7 @@ test "no wait for the reader to take noise counts toward a stop, and a hang afte
 test "a flood of noise into a device is stopped on time, unless that's a terminal" {
   Fs.files["/dev/stdout"] = []
   Terminal.attached = each(false, true)
-  steps: List<ScriptStep> = [:stdout("start\n{much_noise().repeat(10)}")]
+  steps: List<ScriptStep> = [:stdout("start\n{noise_lines(300)}")]
   began = Clock.monotonic()
   (outcome, _) = supervise(Script { steps }, 100ms, given: "noise waiting*\nallow 1s start")
   if Terminal.attached {

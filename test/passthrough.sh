@@ -3,8 +3,7 @@
 set -euo pipefail
 trap 'echo "failed at line $LINENO" >&2' ERR
 export XDG_STATE_HOME=$PWD/state
-
-code_of() { "$@" >out 2>err && echo 0 || echo $?; }
+. "$(dirname "$0")/helpers.sh"
 
 # Every byte arrives, on the stream that it was written to.
 head -c 20000000 /dev/urandom >a

@@ -3,8 +3,7 @@
 set -Eeuo pipefail
 trap 'echo "failed at line $LINENO" >&2' ERR
 export XDG_STATE_HOME=$PWD/state
-
-code_of() { "$@" >out 2>err && echo 0 || echo $?; }
+. "$(dirname "$0")/helpers.sh"
 
 printf 'echo hello "$1"\nexit 3\n' >greet
 [ "$(code_of "$PROGRAM" ./greet x)" = 126 ]

@@ -4,7 +4,9 @@ set -euo pipefail
 trap 'echo "failed at line $LINENO" >&2' ERR
 export XDG_STATE_HOME=$PWD/state
 
-code_of() { timeout 60 "$@" >/dev/null 2>err && echo 0 || echo $?; }
+# Prints a command's exit code. A flood is too large to keep, and never ends unless lull stops it.
+code_discarding_output() { timeout 60 "$@" >/dev/null 2>err && echo 0 || echo $?; }
+
 printf 'allow 20m Uploading *\nnoise waiting for db*\n' >rules
 
 # Noise is stopped at full speed, and when every write ends in the middle of a line.
@@ -12,7 +14,7 @@ flood='echo Connecting; exec yes waiting for db 1'
 halves='echo Connecting; printf wait; while :; do printf "ing for db 1\nwait"; sleep 0.05; done'
 for command in "$flood" "$halves"; do
   for terminal in '' --pty; do
-    [ "$(code_of "$PROGRAM" --rules rules -d 2s $terminal sh -c "$command")" = 124 ]
+    [ "$(code_discarding_output "$PROGRAM" --rules rules -d 2s $terminal sh -c "$command")" = 124 ]
     grep -q 'last line: *Connecting' err
     grep -q 'last noise: *waiting for db' err
   done
@@ -52,6 +54,6 @@ timeout 60 "$PROGRAM" --rules <(printf 'noise %s*b*\nnoise *x*\nstep *y*\n' "$st
 cmp a out
 cmp b err
 
-[ "$(code_of "$PROGRAM" --rules state touch ran)" = 125 ]
+[ "$(code_discarding_output "$PROGRAM" --rules state touch ran)" = 125 ]
 grep -q state err
 [ ! -e ran ]

@@ -3,8 +3,8 @@
 set -euo pipefail
 trap 'echo "failed at line $LINENO" >&2' ERR
 export XDG_STATE_HOME=$PWD/state
+. "$(dirname "$0")/helpers.sh"
 
-code_of() { "$@" >out 2>err && echo 0 || echo $?; }
 is_running() { [ -e "/proc/$1" ] && ! grep -q '^State:.Z' "/proc/$1/status"; }
 
 # A child, a daemon in a session of its own, one that ignores SIGTERM, and one that's suspended.
