@@ -35,6 +35,12 @@ slow_reader() { timeout 30 sh -c 'until [ -e tidied ]; do sleep 0.1; done'; slee
 [ "$(cat code)" = 124 ]
 (head -c 80000 /dev/zero; echo last words) | cmp out
 
+# One that reads its input and then lives through SIGTERM is heard out, and killed after its grace.
+stubborn='trap "echo tidying" TERM; cat; for i in $(seq 70); do sleep 0.1; done; echo late'
+[ "$(code_of "$PROGRAM" -d 1s --grace 1s sh -c "$stubborn" <<<'from input')" = 124 ]
+[ "$(cat out)" = $'from input\ntidying' ]
+grep -q stopped err
+
 # A signal that lull gets in the middle of a stop doesn't cut the stop short.
 cat >linger <<'END'
 sh -c 'trap "touch stopping; sleep 3; echo tidied; exec sleep 60" TERM; sleep 60 & wait' &

@@ -17,6 +17,12 @@ const padded_history =
   "gpouYmIDaECCw6fR1+kDMQXWAxMDA0lbICpdIGNjICqCw6fR10MAZV8DSFsqXSBjYyAqgsOn0dfq"
     + "AdkYegABSQpVcCAqIDogKoLDp9HX6gGgix4AAQ=="
 
+// Another in version 1, with steps of two `allow` rules, and templates with too few runs.
+const ruled_history =
+  "gpouYmIDbkCCw6fR1+kDowHYAUgCA0lbICpdIGNjICqCw6fR10IAhANEClVwKoLDp9HX6gLYRg8A30cPAAJG"
+    + "ClBhY2sqgsOn0dfqAiSKHgAfih4AAkdsaW5raW5ngsOn0dfqAvMXegBSGHoAAkhjaGVja2luZ4LDp9HX6gHM"
+    + "SA8AAUhbKl0gY2MgKoLDp9HX6gFryy0AAg=="
+
 test "each command line, name and state folder has its own history" {
   with_lull(() => {
     train()
@@ -155,5 +161,39 @@ test "a history that was saved with its padding keeps what it has learned" {
 
     expect run_build([:stdout("[ 9/12] cc big.c\n"), :sleep(8s)], options).exit_code == 0
     expect run_command("{options} --show build").stdout.contains("in 4 good runs    [*] cc *")
+  })
+}
+
+test "a history in version 1 is found under its name, and is shown, judged by and forgotten" {
+  with_lull(() => {
+    write_file("rules", "allow 20m Up*\nallow 1s Pack*\n")
+    write_file(
+      "old/9868e34d1dc10b60ada22aeb9a569382-165b8cfcf568c28cc920205f2c6100fc",
+      codec.from_base64(ruled_history) else panic("it's base64"),
+    )
+
+    options = "--state old -n ci --rules rules --min-runs 2"
+    expect run_command("{options} --ceiling 15s --show x").stdout == """
+      ALLOWANCE         USUAL PAUSES                               AFTER
+      5s                0ms to 0ms, typically 0ms, in 3 good runs  (the start)
+      11s               0ms to 3s, typically 3s, in 2 good runs    [*] cc *
+      20m00s (rule)     1s to 1s, typically 1s, in 2 good runs     rule: Up*
+      9s                2s to 2s, typically 2s, in 2 good runs     rule: Pack*
+      15s (ceiling)     8s to 8s, typically 8s, in 2 good runs     linking
+      15m00s (default)  1s, in 1 good run                          checking
+
+      """
+
+    hung = run_build([:stdout("checking\n"), :sleep(6s)], "{options} -d 1s")
+    expect hung.exit_code == 124 and hung.stdout == "checking\n"
+    expect hung.stderr.lines()[1..] == [
+      "  last line:    checking",
+      "  usual pauses: 1s, in 1 good run",
+      "  allowance:    1s (the default, until it's been in 2 good runs)",
+    ]
+
+    expect run_command("{options} --forget x") == CommandResult {}
+    expect run_command("{options} --show x").stdout
+      == "Nothing has been learned about this command.\n"
   })
 }

@@ -1,6 +1,6 @@
 // Which runs teach, and how what they taught decides a stop.
 import exec { Script, ScriptStep }
-import server/scenarios { CommandResult, start_command, wait }
+import server/scenarios { CommandResult, run_command, start_command, wait }
 import ../main { build, has_learned, run_build, train, with_lull }
 
 with scenarios
@@ -92,6 +92,16 @@ test "runs that fail or are stopped teach nothing" {
   })
 }
 
+test "a command that fails or isn't found leaves no history" {
+  with_lull(() => {
+    Exec.only_scripts = true
+    expect run_build([:stdout("checking\n")], "-n bad", code: 3)
+      == CommandResult { exit_code: 3, stdout: "checking\n" }
+    expect run_command("-n bad ./nothing").exit_code == 127
+    expect run_command("-n bad --show x").stdout == "Nothing has been learned about this command.\n"
+  })
+}
+
 test "a run whose reader left teaches nothing" {
   with_lull(() => {
     Exec.register_once("build", Script { steps: build(2s, 0s), ignores_signals: true })
@@ -155,5 +165,28 @@ test "a slow step keeps its allowance when its counter's padding changes" {
     hung = run_build([:stdout("[ 98%] Built (9 )\n"), :sleep(4s), :stdout("late\n")], options)
     expect hung.exit_code == 124 and hung.stdout == "[ 98%] Built (9 )\n"
     expect hung.stderr.contains("(learned)")
+  })
+}
+
+test "lines that differ in padding are learned as one, unless it's in an open row of masks" {
+  with_lull(() => {
+    lines = """
+      [9 /12] ld a.o b.o
+      [10/12] ld c.o d.o
+      step 9 /12
+      step 10/12
+      rows 1- 9
+      rows 1-10
+      第 9 个，进度： 9%
+      第10个，进度：10%
+      [ ok ] done
+
+      """
+
+    expect run_build([:stdout(lines)]).exit_code == 0
+    listed = run_command("--show build").stdout
+    expect listed.lines().filter_map(row => row.cut_text("in 1 good run").1?.trim()) == [
+      "(the start)", "[*] ld * *", "step * *", "step *", "rows *", "第*个，进度*%", "[ ok ] done",
+    ]
   })
 }

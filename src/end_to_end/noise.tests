@@ -91,3 +91,22 @@ test "a line that's only noise between two of its writes keeps its own allowance
     }
   })
 }
+
+test "with an unfinished line on each stream, the longest allowance among them applies" {
+  with_lull(() => {
+    write_file("rules", "noise *!\nallow 1s start\nallow 3s up*\nallow 1s on*\n")
+    steps: List<ScriptStep> = [
+      :stdout("start\n"),
+      :sleep(200ms),
+      :stdout("up"),
+      :sleep(200ms),
+      :stderr("on"),
+    ]
+
+    expect run_build(steps + [:sleep(2s), :stdout(" done\n")], "--rules rules")
+      == CommandResult { stdout: "start\nup done\n", stderr: "on" }
+
+    hung = run_build(steps + [:sleep(7s), :stdout(" done\n")], "--rules rules")
+    expect hung.exit_code == 124 and hung.stdout == "start\nup" and hung.stderr.contains("(rule)")
+  })
+}
