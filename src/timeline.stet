@@ -14,6 +14,10 @@ pub const start_template = ""
 
 pub type Stream = output | error
 
+pub fn Stream.other(self) -> Stream {
+  if self is :output { :error } else { :output }
+}
+
 // `stream` is none for the start of the run. `heard_at` is the `idle_time` when it came.
 pub data Line { stream: Stream?, text: List<u8>, template: Text, heard_at: Duration }
 

@@ -19,53 +19,70 @@ const line_ends = ascii_set("\r\n")
 // A line may match a noise rule only because of where it was cut. Its rest then comes within this.
 const longest_cut = 50ms
 
-// The index of the timeline that's without both streams' lines. A stream's own is its number.
-const both = 2
+// What the watch keeps for one of the two streams.
+type Side {
+  // The start of its line that hasn't ended yet.
+  unfinished: List<u8> = [],
+  // Whether its latest line is noise, leaving aside blank ones.
+  is_after_noise: Bool = false,
+  // The run as it would be without its unfinished line. This is some just while that's in doubt.
+  without_line: Timeline? = none,
+  // The time since its latest doubt began, leaving aside what's excused. It runs on after that
+  // doubt has ended, but is only read while a line is in doubt.
+  doubt_age: Pause = 0s,
+  // How much longer a stop waits for the rest of its line, if that has just been taken back.
+  reprieve: Pause = 0s,
+}
+
+fn Side.pass_time(edit self, lap: Lap) {
+  @doubt_age += lap.length - lap.excused
+  @reprieve = max(@reprieve - lap.length, 0s)
+}
 
 pub type Watch {
   pub readonly history: History,
   pub readonly policy: Policy,
+  // The run as it stands, with any lines in doubt.
   pub readonly timeline: Timeline = Timeline.new(),
-  // The timelines without each stream's line in doubt, and without both, if there are such lines.
-  without: [Timeline?; 3] = [none, none, none],
-  // How long each stream's line has been in doubt, if it is, leaving aside what's excused.
-  doubted_for: [Pause; 2] = [0s, 0s],
-  // How much longer a stop waits for the rest of each stream's line, if it has just been taken
-  // back.
-  reprieve: [Pause; 2] = [0s, 0s],
-  // The start of each stream's line that hasn't ended yet.
-  unfinished: [List<u8>; 2] = [[], []],
-  // Whether each stream's latest line is noise, leaving aside blank ones.
-  is_after_noise: [Bool; 2] = [false, false],
+  // One for each stream, by its number.
+  sides: [Side; 2] = [Side {}, Side {}],
+  // The run as it would be without either line, while both streams have one in doubt.
+  without_both: Timeline? = none,
   // The latest noise on either stream that wasn't blank.
   pub readonly last_noise: Text = "",
 }
   // A whole run is judged by the history and the choices that it began with.
   claim every method { identical(@history, old @history) and @policy == old @policy }
 
-  claim (@without[both] is not none) == (@without[0] is not none and @without[1] is not none)
+  claim (@without_both is not none) == every side in @sides { side.without_line is not none }
 
   // Taking a line back never shortens the silence.
-  claim every side in 0..2 {
-    if @without[side] is some(other) {
-      @timeline.silence <= other.silence <= (@without[both]?.silence else other.silence)
+  claim every side in @sides {
+    if side.without_line is some(other) {
+      @timeline.silence <= other.silence <= (@without_both?.silence else other.silence)
     }
   }
 
-  claim every left in @reprieve { left <= 50ms }
+  claim every side in @sides { side.reprieve <= 50ms }
 
   // With no noise rules, nothing is ever in doubt, taken for noise or excused.
   claim @policy.rules.has_noise()
-    or (@timeline.noisy_since is none and @timeline.excused == 0s and every side in 0..2 {
-      @without[side] is none and not @is_after_noise[side] and @reprieve[side] == 0s
+    or (@timeline.noisy_since is none and @timeline.excused == 0s and every side in @sides {
+      side.without_line is none and not side.is_after_noise and side.reprieve == 0s
     })
 
   // No pause is ever dropped.
   claim every pub method { @keeps_pauses_of(old self) }
 
+// The run as it would be without each stream's line in doubt, and without both, if there are such
+// lines.
+spec fn Watch.alternatives(self) -> [Timeline?; 3] {
+  [@sides[0].without_line, @sides[1].without_line, @without_both]
+}
+
 // Whether a pause this long has followed the template, whatever becomes of the lines in doubt.
 pub spec fn Watch.has_seen(self, template: Str, pause: Duration) -> Bool {
-  @timeline.has_seen(template, pause) and every slot in @without {
+  @timeline.has_seen(template, pause) and every slot in @alternatives() {
     if slot is some(other) { other.has_seen(template, pause) }
   }
 }
@@ -78,12 +95,12 @@ pub spec fn Watch.keeps_pauses_of(self, earlier: Watch) -> Bool {
 
 // The longest that the present silence could prove to be.
 pub spec fn Watch.longest_silence(self) -> Duration {
-  (@without[both] else @without[0] else @without[1] else @timeline).silence
+  (@without_both else @sides[0].without_line else @sides[1].without_line else @timeline).silence
 }
 
 // The run as it would be without the stream's line in doubt, if it has one.
 spec fn Watch.undisturbed_by(self, stream: Stream) -> Timeline {
-  @without[Int(stream)] else @timeline
+  @sides[Int(stream)].without_line else @timeline
 }
 
 pub fn Watch.new(take known: History, policy: Policy) -> Watch {
@@ -102,13 +119,12 @@ pub fn Watch.pass_time(edit self, lap: Lap) {
 
   // What's excused brings a stop no nearer, whatever becomes of the lines in doubt.
   claim @timeline.excused == old @timeline.excused + lap.excused
-  claim every index, slot in @without {
-    slot?.excused == (old @without)[index].map(other => other.excused + lap.excused)
+  claim every index, slot in @alternatives() {
+    slot?.excused == (old self).alternatives()[index].map(other => other.excused + lap.excused)
   }
 
-  change_all(edit @timeline, edit @without, (edit each) => each.pass_time(lap))
-  for edit age in @doubted_for { age += lap.length - lap.excused }
-  for edit left in @reprieve { left = max(left - lap.length, 0s) }
+  @change_each_timeline((edit each) => each.pass_time(lap))
+  for edit side in @sides { side.pass_time(lap) }
 }
 
 // Notes that neither stream had anything to read for this long. `pass_time` is told of it as well.
@@ -117,14 +133,16 @@ pub fn Watch.note_idle(edit self, time: Duration) {
   claim @longest_silence() == (old self).longest_silence()
   claim @timeline.last_lines == old @timeline.last_lines
 
-  change_all(edit @timeline, edit @without, (edit each) => each.note_idle(time))
+  @change_each_timeline((edit each) => each.note_idle(time))
 }
 
-fn change_all(edit first: Timeline, edit others: [Timeline?; 3], change: fn(edit Timeline)) {
-  change(edit first)
-  for edit slot in others {
-    if edit slot is some(other) { change(edit other) }
+inline fn Watch.change_each_timeline(edit self, change: fn(edit Timeline)) {
+  change(edit @timeline)
+  for edit side in @sides {
+    if edit side.without_line is some(other) { change(edit other) }
   }
+
+  if edit @without_both is some(other) { change(edit other) }
 }
 
 // A line counts from its first bytes, as "Linking..." has to.
@@ -144,7 +162,7 @@ pub fn Watch.hear(edit self, stream: Stream, chunk: [u8]) {
       or (rest.size == chunk.size and identical(@timeline, old @timeline))
 
     end = rest.find_in(line_ends) else rest.size
-    edit line = @unfinished[Int(stream)]
+    edit line = @sides[Int(stream)].unfinished
     line.extend(rest[..end].first_items(max_line_bytes - line.size))
 
     // With no rules, `follow_line` would come to the same, but more slowly.
@@ -155,16 +173,16 @@ pub fn Watch.hear(edit self, stream: Stream, chunk: [u8]) {
     }
 
     if end == rest.size { return }
-    @unfinished[Int(stream)].clear()
+    @sides[Int(stream)].unfinished.clear()
     rest = rest[end + 1..]
   }
 }
 
 // Whether the stream's current line matches a noise rule so far, or is blank and follows noise.
 spec fn Watch.is_in_noise(self, stream: Stream) -> Bool {
-  match @policy.rules.read(@unfinished[Int(stream)]) {
+  match @policy.rules.read(@sides[Int(stream)].unfinished) {
     :noise(_) => true
-    :real(template) => template.is_empty() and @is_after_noise[Int(stream)]
+    :real(template) => template.is_empty() and @sides[Int(stream)].is_after_noise
   }
 }
 
@@ -185,27 +203,31 @@ fn Watch.follow_line(edit self, stream: Stream, has_ended: Bool) {
   claim @keeps_pauses_of(old self) and @longest_silence() <= (old self).longest_silence()
 
   // A line in doubt leaves no trace on the timeline that's without it.
-  claim if @without[Int(stream)] is some(other) {
+  claim if @sides[Int(stream)].without_line is some(other) {
     other.agrees_with((old self).undisturbed_by(stream))
   }
 
-  side = Int(stream)
-  match @policy.rules.read(@unfinished[side]) {
+  side = @sides[Int(stream)]
+  match @policy.rules.read(side.unfinished) {
     :noise(shown) => {
       if has_ended {
-        @reprieve[side] = 0s
-      } else if @without[side] is not none {
+        @sides[Int(stream)].reprieve = 0s
+      } else if side.without_line is not none {
         // A stop that's due already gets no new wait, or noise could put it off for ever.
-        @reprieve[side] = if @is_stop_due() { @reprieve[1 - side] } else { longest_cut }
+        @sides[Int(stream)].reprieve = if @is_stop_due() {
+          @sides[Int(stream.other())].reprieve
+        } else {
+          longest_cut
+        }
       }
 
       @last_noise = shown
       @hear_noise(stream)
     }
-    :real(template) if template.is_empty() and @is_after_noise[side] => @hear_noise(stream)
+    :real(template) if template.is_empty() and side.is_after_noise => @hear_noise(stream)
     :real(template) => {
-      can_grow = not has_ended and @unfinished[side].size < max_line_bytes
-      is_in_doubt = can_grow and @policy.rules.may_become_noise(@unfinished[side])
+      can_grow = not has_ended and side.unfinished.size < max_line_bytes
+      is_in_doubt = can_grow and @policy.rules.may_become_noise(side.unfinished)
       @hear_real(stream, template, is_in_doubt)
     }
   }
@@ -214,33 +236,36 @@ fn Watch.follow_line(edit self, stream: Stream, has_ended: Bool) {
 fn Watch.hear_noise(edit self, stream: Stream) {
   proved require @policy.rules.has_noise()
 
-  side = Int(stream)
-  if @without[side].take() is some(undisturbed) {
+  @sides[Int(stream)].is_after_noise = true
+  if @sides[Int(stream)].without_line.take() is some(undisturbed) {
     @timeline = undisturbed
-    @without[1 - side] = @without[both].take()
+    @sides[Int(stream.other())].without_line = @without_both.take()
   }
 
-  @is_after_noise[side] = true
-  change_all(edit @timeline, edit @without, (edit each) => each.note_noise())
+  @change_each_timeline((edit each) => each.note_noise())
 }
 
 fn Watch.hear_real(edit self, stream: Stream, take template: Text, is_in_doubt: Bool) {
   proved require @policy.rules.has_noise() or not is_in_doubt
 
-  side = Int(stream)
+  (own, other) = (Int(stream), Int(stream.other()))
   if not is_in_doubt {
-    @without[side] = none
-    @without[both] = none
-  } else if @without[side] is none {
-    @without[side] = @timeline
-    @without[both] = @without[1 - side]
-    if @reprieve[side] == 0s { @doubted_for[side] = 0s }
+    @sides[own].without_line = none
+    @without_both = none
+  } else if @sides[own].without_line is none {
+    @sides[own].without_line = @timeline
+    @without_both = @sides[other].without_line
+    if @sides[own].reprieve == 0s { @sides[own].doubt_age = 0s }
   }
 
-  @reprieve[side] = 0s
-  @is_after_noise[side] = false
-  if edit @without[1 - side] is some(other) { other.hear(stream, @unfinished[side], template) }
-  @timeline.hear(stream, @unfinished[side], template)
+  @sides[own].reprieve = 0s
+  @sides[own].is_after_noise = false
+  line = @sides[own].unfinished
+  if edit @sides[other].without_line is some(without_other) {
+    without_other.hear(stream, line, template)
+  }
+
+  @timeline.hear(stream, line, template)
 }
 
 // The timeline that a stop's report goes by. Noise may always be read up to the middle of a line,
@@ -249,12 +274,19 @@ pub fn Watch.judged(self) -> read Timeline {
   claim result.silence <= @longest_silence()
 
   // It's the run as it stands, unless a line is in doubt and came too late.
-  claim if @without[0] is none and @without[1] is none { result.agrees_with(@timeline) }
+  claim if (every side in @sides { side.without_line is none }) { result.agrees_with(@timeline) }
   claim result.agrees_with(@timeline) or not result.is_in_time(@history, @policy)
 
-  for index, slot in @without {
-    age = if index == both { max(@doubted_for[0], @doubted_for[1]) } else { @doubted_for[index] }
-    if slot is some(other) and other.was_overdue_in_noise(age, @history, @policy) { return other }
+  for side in @sides {
+    if side.without_line is some(other)
+        and other.was_overdue_in_noise(side.doubt_age, @history, @policy) {
+      return other
+    }
+  }
+
+  oldest = max(@sides[0].doubt_age, @sides[1].doubt_age)
+  if @without_both is some(neither) and neither.was_overdue_in_noise(oldest, @history, @policy) {
+    return neither
   }
 
   @timeline
@@ -272,15 +304,15 @@ pub fn Watch.is_overdue(self) -> Bool {
   // Apart from a reprieve, lines in doubt never hide a silence that's overdue whatever becomes of
   // them.
   claim result
-    or @reprieve != [0s, 0s]
+    or (any side in @sides { side.reprieve != 0s })
     or @timeline.is_in_time(@history, @policy)
-    or any slot in @without { slot is some(other) and other.is_in_time(@history, @policy) }
+    or any slot in @alternatives() { slot is some(other) and other.is_in_time(@history, @policy) }
 
   // It's overdue however the lines in doubt turn out, unless noise had made it so without them.
   claim if result {
-    every slot in @without {
+    every slot in @alternatives() {
       if slot is some(other) and other.is_in_time(@history, @policy) {
-        @without[both] is some(neither)
+        @without_both is some(neither)
           and neither.noisy_since is not none
           and not neither.is_in_time(@history, @policy)
       }
@@ -303,23 +335,23 @@ pub fn Watch.is_overdue(self) -> Bool {
     }
   }
 
-  @reprieve == [0s, 0s] and @is_stop_due()
+  @sides.all(side => side.reprieve == 0s) and @is_stop_due()
 }
 
 fn Watch.is_stop_due(self) -> Bool {
   @judged().is_overdue(@history, @policy)
-    and @is_overdue_without(0)
-    and @is_overdue_without(1)
-    and (@without[both]?.is_overdue(@history, @policy) else true)
+    and @is_overdue_without(:output)
+    and @is_overdue_without(:error)
+    and (@without_both?.is_overdue(@history, @policy) else true)
 }
 
 // Whether the silence is overdue if this side's line proves to be noise. The other side's line then
 // still counts, unless it began too late.
-fn Watch.is_overdue_without(self, side: Int) -> Bool {
-  other = @without[side] else return true
+fn Watch.is_overdue_without(self, stream: Stream) -> Bool {
+  other = @sides[Int(stream)].without_line else return true
   other.is_overdue(@history, @policy)
-    or (@without[both] is some(neither)
-      and neither.was_overdue_in_noise(@doubted_for[1 - side], @history, @policy))
+    or (@without_both is some(neither)
+      and neither.was_overdue_in_noise(@sides[Int(stream.other())].doubt_age, @history, @policy))
 }
 
 pub fn Watch.finish(take self) -> Lesson {
