@@ -4,7 +4,11 @@
 // An unfinished line counts at once, but it's *in doubt* while it may yet prove to be noise. By
 // then the other stream may have moved on, so it can't simply be undone. Instead the watch also
 // follows the run as it would be without that line, and switches to that timeline if it has to.
-// A stop has to be due in each of them.
+// A silence has to be overdue in each of them.
+//
+// A line that comes to match a noise rule is *taken back* at once, even if it hasn't ended. But it
+// may only match because of where it was cut, so it gets a *reprieve*: a stop waits a moment for
+// the rest of it.
 import ./history { History, Lesson, Pause, Policy }
 import ./stopwatch { Lap }
 import ./templates
@@ -16,8 +20,8 @@ const max_line_bytes = 512
 // A carriage return ends a line too, since a progress bar redraws itself with one.
 const line_ends = ascii_set("\r\n")
 
-// A line may match a noise rule only because of where it was cut. Its rest then comes within this.
-const longest_cut = 50ms
+// The rest of a line that was only cut in two on its way comes within this.
+const full_reprieve = 50ms
 
 // What the watch keeps for one of the two streams.
 type Side {
@@ -28,15 +32,37 @@ type Side {
   // The run as it would be without its unfinished line. This is some just while that's in doubt.
   without_line: Timeline? = none,
   // The time since its latest doubt began, leaving aside what's excused. It runs on after that
-  // doubt has ended, but is only read while a line is in doubt.
+  // doubt has ended, since a reprieve can bring the doubt back.
   doubt_age: Pause = 0s,
-  // How much longer a stop waits for the rest of its line, if that has just been taken back.
+  // How much is left of its line's reprieve.
   reprieve: Pause = 0s,
 }
 
 fn Side.pass_time(edit self, lap: Lap) {
   @doubt_age += lap.length - lap.excused
   @reprieve = max(@reprieve - lap.length, 0s)
+}
+
+// Puts its line in doubt. `undisturbed` is the run so far, which that line hasn't touched.
+fn Side.doubt(edit self, take undisturbed: Timeline) {
+  // A line that goes on during its reprieve is the one that was in doubt before, and keeps its age.
+  // As a new line it could seem to have begun too late, and lose its allowance to a mere cut.
+  if @reprieve == 0s { @doubt_age = 0s }
+  @without_line = undisturbed
+  @reprieve = 0s
+}
+
+// Notes that its line is real, whatever follows.
+fn Side.confirm(edit self) {
+  @without_line = none
+  @reprieve = 0s
+}
+
+// Notes that its line is noise so far. Returns the run without that line, if it was in doubt.
+fn Side.take_back(edit self, reprieve: Pause) -> Timeline? {
+  @is_after_noise = true
+  @reprieve = reprieve
+  @without_line.take()
 }
 
 pub type Watch {
@@ -210,21 +236,10 @@ fn Watch.follow_line(edit self, stream: Stream, has_ended: Bool) {
   side = @sides[Int(stream)]
   match @policy.rules.read(side.unfinished) {
     :noise(shown) => {
-      if has_ended {
-        @sides[Int(stream)].reprieve = 0s
-      } else if side.without_line is not none {
-        // A stop that's due already gets no new wait, or noise could put it off for ever.
-        @sides[Int(stream)].reprieve = if @is_stop_due() {
-          @sides[Int(stream.other())].reprieve
-        } else {
-          longest_cut
-        }
-      }
-
       @last_noise = shown
-      @hear_noise(stream)
+      @hear_noise(stream, has_ended)
     }
-    :real(template) if template.is_empty() and side.is_after_noise => @hear_noise(stream)
+    :real(template) if template.is_empty() and side.is_after_noise => @hear_noise(stream, has_ended)
     :real(template) => {
       can_grow = not has_ended and side.unfinished.size < max_line_bytes
       is_in_doubt = can_grow and @policy.rules.may_become_noise(side.unfinished)
@@ -233,11 +248,11 @@ fn Watch.follow_line(edit self, stream: Stream, has_ended: Bool) {
   }
 }
 
-fn Watch.hear_noise(edit self, stream: Stream) {
+fn Watch.hear_noise(edit self, stream: Stream, has_ended: Bool) {
   proved require @policy.rules.has_noise()
 
-  @sides[Int(stream)].is_after_noise = true
-  if @sides[Int(stream)].without_line.take() is some(undisturbed) {
+  reprieve = @reprieve_after_noise(stream, has_ended)
+  if @sides[Int(stream)].take_back(reprieve) is some(undisturbed) {
     @timeline = undisturbed
     @sides[Int(stream.other())].without_line = @without_both.take()
   }
@@ -245,20 +260,33 @@ fn Watch.hear_noise(edit self, stream: Stream) {
   @change_each_timeline((edit each) => each.note_noise())
 }
 
+// How long a stop is to wait for the rest of the stream's line, which is noise so far.
+fn Watch.reprieve_after_noise(self, stream: Stream, has_ended: Bool) -> Pause {
+  if has_ended { return 0s }
+
+  // Only a line that's taken back now can make a stop due. More of the same noise earns no more.
+  side = @sides[Int(stream)]
+  if side.without_line is none { return side.reprieve }
+  if not @is_stop_due() { return full_reprieve }
+
+  // A silence that's overdue already gets no new wait, or noise could put a stop off for ever. But
+  // the other stream's reprieve may be holding that stop back, and it ends when that line does. So
+  // this line shares what's left of it, which gives its own rest a chance and adds no time.
+  @sides[Int(stream.other())].reprieve
+}
+
 fn Watch.hear_real(edit self, stream: Stream, take template: Text, is_in_doubt: Bool) {
   proved require @policy.rules.has_noise() or not is_in_doubt
 
   (own, other) = (Int(stream), Int(stream.other()))
   if not is_in_doubt {
-    @sides[own].without_line = none
+    @sides[own].confirm()
     @without_both = none
   } else if @sides[own].without_line is none {
-    @sides[own].without_line = @timeline
+    @sides[own].doubt(@timeline)
     @without_both = @sides[other].without_line
-    if @sides[own].reprieve == 0s { @sides[own].doubt_age = 0s }
   }
 
-  @sides[own].reprieve = 0s
   @sides[own].is_after_noise = false
   line = @sides[own].unfinished
   if edit @sides[other].without_line is some(without_other) {
