@@ -144,10 +144,10 @@ fn Run.follow(edit self, job: Job, edit silences: Watch) -> Ending? {
   proved require @timer.expects_noise == silences.policy.rules.has_noise()
 
   // The command is only stopped for a silence that's overdue, and never under --learn.
-  claim before Run.stop(_, _) { job.may_stop and last Watch.is_overdue returned true }
+  claim before Run.stop(_, _) { job.may_stop and last Watch.should_stop returned true }
 
   // The watch is judged as the latest look left it, and is then kept as it is for the report.
-  claim before Watch.is_overdue(judged) {
+  claim before Watch.should_stop(judged) {
     if Run.look called {
       last Run.look(_, latest) returned _ and identical(judged, latest)
     } else {
@@ -156,23 +156,23 @@ fn Run.follow(edit self, job: Job, edit silences: Watch) -> Ending? {
   }
 
   claim if result is not none {
-    last Watch.is_overdue(judged) returned _ and identical(silences, judged)
+    last Watch.should_stop(judged) returned _ and identical(silences, judged)
   }
 
   // The history and the user's choices are those that the watch came with.
-  claim before Watch.is_overdue(judged) {
+  claim before Watch.should_stop(judged) {
     identical(judged.history, old silences.history) and judged.policy == old silences.policy
   }
 
   // The silence is checked between any two looks, no wait for output is longer than a quarter of a
   // second, and a silence that's overdue is never let go.
   claim before Run.look(_, _) {
-    not job.may_stop or after Run.look(_, _) returned _ { Watch.is_overdue called }
+    not job.may_stop or after Run.look(_, _) returned _ { Watch.should_stop called }
   }
 
-  claim before Run.look(_, _) { not Watch.is_overdue returned true }
+  claim before Run.look(_, _) { not Watch.should_stop returned true }
   claim before Relay.wait(_, _, limit) { limit <= 250ms }
-  claim not Watch.is_overdue returned true or Family.stop called
+  claim not Watch.should_stop returned true or Family.stop called
 
   // The stopwatch goes by the clock, and only what it measures is counted.
   claim before Stopwatch.lap(_, now, waited) {
@@ -187,7 +187,7 @@ fn Run.follow(edit self, job: Job, edit silences: Watch) -> Ending? {
   // The overdue silence is no longer than the time since the start, or with no noise rules, since
   // any look that found output.
   claim before Run.stop(run, _) {
-    last Watch.is_overdue(judged) returned _
+    last Watch.should_stop(judged) returned _
       and judged.longest_silence()
         <= (old silences).longest_silence() + (run.timer.last_look - old @timer.last_look)
       and every Run.look(then, _) returned size {
@@ -212,7 +212,7 @@ fn Run.follow(edit self, job: Job, edit silences: Watch) -> Ending? {
         or silences.longest_silence() <= @timer.last_look - then.timer.last_look
     }
 
-    if job.may_stop and silences.is_overdue() { return @stop(job.grace) }
+    if job.may_stop and silences.should_stop() { return @stop(job.grace) }
     silences.note_idle(@output.wait(@child, tick))
     _ = @look(edit silences)
     family.reap_orphans()

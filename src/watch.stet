@@ -267,7 +267,7 @@ fn Watch.reprieve_after_noise(self, stream: Stream, has_ended: Bool) -> Pause {
   // Only a line that's taken back now can make a stop due. More of the same noise earns no more.
   side = @sides[Int(stream)]
   if side.without_line is none { return side.reprieve }
-  if not @is_stop_due() { return full_reprieve }
+  if not @is_overdue_in_every_case() { return full_reprieve }
 
   // A silence that's overdue already gets no new wait, or noise could put a stop off for ever. But
   // the other stream's reprieve may be holding that stop back, and it ends when that line does. So
@@ -296,8 +296,14 @@ fn Watch.hear_real(edit self, stream: Stream, take template: Text, is_in_doubt: 
   @timeline.hear(stream, line, template)
 }
 
-// The timeline that a stop's report goes by. Noise may always be read up to the middle of a line,
-// so one that's in doubt can't rescue a noisy silence that was overdue before it began.
+// Whether the side's line in doubt began too late to put off a stop, going by a timeline that's
+// without it. Noise may always be read up to the middle of a line, so such a line can't rescue a
+// noisy silence that was overdue before it began.
+fn Watch.began_too_late(self, side: Side, undisturbed: Timeline) -> Bool {
+  undisturbed.was_overdue_in_noise(side.doubt_age, @history, @policy)
+}
+
+// The timeline that a stop's report goes by. It leaves out lines in doubt that began too late.
 pub fn Watch.judged(self) -> read Timeline {
   claim result.silence <= @longest_silence()
 
@@ -306,21 +312,18 @@ pub fn Watch.judged(self) -> read Timeline {
   claim result.agrees_with(@timeline) or not result.is_in_time(@history, @policy)
 
   for side in @sides {
-    if side.without_line is some(other)
-        and other.was_overdue_in_noise(side.doubt_age, @history, @policy) {
-      return other
-    }
+    if side.without_line is some(other) and @began_too_late(side, other) { return other }
   }
 
-  oldest = max(@sides[0].doubt_age, @sides[1].doubt_age)
-  if @without_both is some(neither) and neither.was_overdue_in_noise(oldest, @history, @policy) {
+  if @without_both is some(neither) and @sides.all(side => @began_too_late(side, neither)) {
     return neither
   }
 
   @timeline
 }
 
-pub fn Watch.is_overdue(self) -> Bool {
+// Whether the silence is overdue, and no line has a reprieve to wait for.
+pub fn Watch.should_stop(self) -> Bool {
   spec silence = @judged().counted_silence()
   spec last_lines = @judged().last_lines
 
@@ -363,23 +366,24 @@ pub fn Watch.is_overdue(self) -> Bool {
     }
   }
 
-  @sides.all(side => side.reprieve == 0s) and @is_stop_due()
+  @sides.all(side => side.reprieve == 0s) and @is_overdue_in_every_case()
 }
 
-fn Watch.is_stop_due(self) -> Bool {
+// Whether the silence is overdue however the lines in doubt turn out: if all are real, if either
+// stream's is noise, and if both are.
+fn Watch.is_overdue_in_every_case(self) -> Bool {
   @judged().is_overdue(@history, @policy)
     and @is_overdue_without(:output)
     and @is_overdue_without(:error)
     and (@without_both?.is_overdue(@history, @policy) else true)
 }
 
-// Whether the silence is overdue if this side's line proves to be noise. The other side's line then
-// still counts, unless it began too late.
+// Whether the silence is overdue if this stream's line proves to be noise. The other stream's line
+// then still counts, unless it began too late.
 fn Watch.is_overdue_without(self, stream: Stream) -> Bool {
-  other = @sides[Int(stream)].without_line else return true
-  other.is_overdue(@history, @policy)
-    or (@without_both is some(neither)
-      and neither.was_overdue_in_noise(@sides[Int(stream.other())].doubt_age, @history, @policy))
+  undisturbed = @sides[Int(stream)].without_line else return true
+  undisturbed.is_overdue(@history, @policy)
+    or (@without_both is some(neither) and @began_too_late(@sides[Int(stream.other())], neither))
 }
 
 pub fn Watch.finish(take self) -> Lesson {

@@ -55,9 +55,9 @@ test "the allowance follows the last line" {
 }
 
 test "a silence is overdue only once it's past its allowance" {
-  expect not play([:out("a\n"), :wait(10m)]).is_overdue()
-  expect play([:out("a\n"), :wait(10m), :wait(1ms)]).is_overdue()
-  expect not play([:out("a\n"), :wait(6m), :out(" "), :wait(6m)]).is_overdue()
+  expect not play([:out("a\n"), :wait(10m)]).should_stop()
+  expect play([:out("a\n"), :wait(10m), :wait(1ms)]).should_stop()
+  expect not play([:out("a\n"), :wait(6m), :out(" "), :wait(6m)]).should_stop()
 }
 
 test "a line that hasn't ended has a template too" {
@@ -108,7 +108,7 @@ test "a run that repeats a remembered one is never overdue" (steps: List<(Bool, 
   known = taught_by(events)
   ceiling: Duration? = each(none, 1ms)
   for done in 0..=events.size {
-    expect not play(events[..done], known, ceiling: ceiling).is_overdue()
+    expect not play(events[..done], known, ceiling: ceiling).should_stop()
   }
 }
 
@@ -323,11 +323,11 @@ test "a run that repeats a remembered one is never overdue, however its noise is
       var watch = play([], known, fickle, ceiling: 1us)
       for write in writes {
         watch.sit_through(write.gap.length)
-        expect not watch.is_overdue()
+        expect not watch.should_stop()
         text = write.text()
         for chunk in text.bytes.chunks(1 + rng.below(3)) {
           watch.hear(write.stream, chunk)
-          expect not watch.is_overdue()
+          expect not watch.should_stop()
         }
       }
 
@@ -352,23 +352,23 @@ test "noise is stopped however it's cut up, on either stream or both" (seed: Int
       }
     }
 
-    if look <= 60 { expect not watch.is_overdue() }
+    if look <= 60 { expect not watch.should_stop() }
     if look >= 62 {
-      expect watch.is_overdue() and watch.judged().silence == 10s * look
+      expect watch.should_stop() and watch.judged().silence == 10s * look
     }
   }
 }
 
 test "an unfinished line keeps its allowance, unless it's late and could be more of the noise" {
   late: List<Event> = [:out("a\nwaiting\n"), :wait(9m), :out("wait"), :wait(2m)]
-  expect not play(late, given: noisy).is_overdue()
-  expect play(late + [:out("ing\nwait")], given: noisy).is_overdue()
-  expect not play(late + [:out("ing\nlink")], given: noisy).is_overdue()
-  expect not play(late + [:out("ing\nUp")], given: "allow 1h Up*\nnoise *ing").is_overdue()
+  expect not play(late, given: noisy).should_stop()
+  expect play(late + [:out("ing\nwait")], given: noisy).should_stop()
+  expect not play(late + [:out("ing\nlink")], given: noisy).should_stop()
+  expect not play(late + [:out("ing\nUp")], given: "allow 1h Up*\nnoise *ing").should_stop()
 
   // This one came a moment late, but before any noise.
   events: List<Event> = [:wait(10m + 1ms), :out("Up"), :wait(30m), :err("waiting\n"), :wait(30m)]
-  expect not play(events, given: "noise *ing\nallow 1h Up*").is_overdue()
+  expect not play(events, given: "noise *ing\nallow 1h Up*").should_stop()
 }
 
 // Under these, a line of "up" or "on" is in doubt until it ends.
@@ -381,9 +381,9 @@ test "with a line in doubt on each stream, a stop waits for every way that they 
   events: List<Event> = [:out("start\n"), :wait(1s), :out("up"), :wait(1s), :err("on")]
   var watch = play(events, given: doubtful(start, up, on))
   watch.sit_through(1s * max(start - 2, max(up - 1, on)))
-  expect not watch.is_overdue()
+  expect not watch.should_stop()
   watch.sit_through(1us)
-  expect watch.is_overdue()
+  expect watch.should_stop()
     and watch.judged().last_lines.map(line => line.text.utf8_lossy()) == ["on"]
 }
 
@@ -392,22 +392,22 @@ test "a line that's too late to put off a stop doesn't take away the other strea
   events: List<Event> = [:out("start\nup"), :err("!\n"), :wait(10s), :err("on")]
   var watch = play(events, given: doubtful(start, up, 1))
   watch.sit_through(10s)
-  expect not watch.is_overdue()
+  expect not watch.should_stop()
   watch.sit_through(1us)
-  expect watch.is_overdue()
+  expect watch.should_stop()
 
   // Once it's too late either way, its own allowance doesn't matter.
   late: List<Event> = [:out("start\nup"), :err("!\n"), :wait(21s), :err("on")]
-  expect play(late, given: doubtful(start, up, 1000)).is_overdue()
+  expect play(late, given: doubtful(start, up, 1000)).should_stop()
 }
 
 test "a stop waits 50 ms for the rest of a line that has just been taken back" {
   events: List<Event> = [:out("start\nup"), :wait(10s), :out("!"), :wait(49ms)]
   given = doubtful(5, 20, 1)
-  expect not play(events, given: given).is_overdue()
-  expect play(events + [:wait(1ms)], given: given).is_overdue()
-  expect play(events + [:out("\nup")], given: given).is_overdue()
-  expect not play(events + [:out("?"), :wait(20s)], given: given).is_overdue()
+  expect not play(events, given: given).should_stop()
+  expect play(events + [:wait(1ms)], given: given).should_stop()
+  expect play(events + [:out("\nup")], given: given).should_stop()
+  expect not play(events + [:out("?"), :wait(20s)], given: given).should_stop()
 }
 
 test "noise that comes a byte at a time is stopped, however the two streams take turns" (
@@ -425,15 +425,15 @@ test "noise that comes a byte at a time is stopped, however the two streams take
       }
     }
 
-    if look <= 1000 { expect not watch.is_overdue() }
-    if look >= 1020 { expect watch.is_overdue() }
+    if look <= 1000 { expect not watch.should_stop() }
+    if look >= 1020 { expect watch.should_stop() }
   }
 }
 
 test "a line whose first 512 bytes aren't noise is no longer in doubt" {
   size = each(511, 512)
   events: List<Event> = [:out("start\n{"up".pad_end(size, '.')}"), :wait(2s)]
-  expect play(events, given: doubtful(20, 1, 1)).is_overdue() == (size == 512)
+  expect play(events, given: doubtful(20, 1, 1)).should_stop() == (size == 512)
 }
 
 test "what's excused doesn't count toward a stop, in that silence alone" {
@@ -441,11 +441,11 @@ test "what's excused doesn't count toward a stop, in that silence alone" {
   excused = each(999us, 1ms)
   var watch = play([:out(text), :wait(10m)], given: noisy)
   watch.pass_time(Lap { length: 1ms, excused })
-  expect watch.is_overdue() == (excused < 1ms)
+  expect watch.should_stop() == (excused < 1ms)
 
   watch.hear(:output, "b\nwaiting\n")
   watch.sit_through(10m + 1ms)
-  expect watch.is_overdue()
+  expect watch.should_stop()
 }
 
 test "a flood of noise sets two streams' lines apart, unless lull was waiting for its reader" {
