@@ -149,7 +149,7 @@ pub fn Watch.pass_time(edit self, lap: Lap) {
     slot?.excused == (old self).alternatives()[index].map(other => other.excused + lap.excused)
   }
 
-  @change_each_timeline((edit each) => each.pass_time(lap))
+  change_all(edit @timeline, edit @sides, edit @without_both, (edit each) => each.pass_time(lap))
   for edit side in @sides { side.pass_time(lap) }
 }
 
@@ -159,16 +159,22 @@ pub fn Watch.note_idle(edit self, time: Duration) {
   claim @longest_silence() == (old self).longest_silence()
   claim @timeline.last_lines == old @timeline.last_lines
 
-  @change_each_timeline((edit each) => each.note_idle(time))
+  change_all(edit @timeline, edit @sides, edit @without_both, (edit each) => each.note_idle(time))
 }
 
-inline fn Watch.change_each_timeline(edit self, change: fn(edit Timeline)) {
-  change(edit @timeline)
-  for edit side in @sides {
+// Changes a watch's own timeline, and each one that's without a line in doubt.
+fn change_all(
+  edit current: Timeline,
+  edit sides: [Side; 2],
+  edit without_both: Timeline?,
+  change: fn(edit Timeline),
+) {
+  change(edit current)
+  for edit side in sides {
     if edit side.without_line is some(other) { change(edit other) }
   }
 
-  if edit @without_both is some(other) { change(edit other) }
+  if edit without_both is some(other) { change(edit other) }
 }
 
 // A line counts from its first bytes, as "Linking..." has to.
@@ -257,7 +263,7 @@ fn Watch.hear_noise(edit self, stream: Stream, has_ended: Bool) {
     @sides[Int(stream.other())].without_line = @without_both.take()
   }
 
-  @change_each_timeline((edit each) => each.note_noise())
+  change_all(edit @timeline, edit @sides, edit @without_both, (edit each) => each.note_noise())
 }
 
 // How long a stop is to wait for the rest of the stream's line, which is noise so far.
