@@ -31,9 +31,9 @@ claim before store.teach(_, _) {
 
 // What it teaches is every pause that its watch saw.
 claim before store.teach(_, lesson) {
-  any supervisor.run(_, run_watch) returned _ {
+  any supervisor.run(_, watch) returned _ {
     every template: Text, pause: Duration {
-      if run_watch.has_seen(template, pause) { lesson.covers(template, pause) }
+      if watch.has_seen(template, pause) { lesson.covers(template, pause) }
     }
   }
 }
@@ -142,16 +142,16 @@ fn dispatch(options: Options, given: Rules) -> u8 {
   }
 
   // The run is judged by the user's own choices, and by the history that was read.
-  claim before supervisor.run(job, run_watch) {
+  claim before supervisor.run(job, watch) {
     job.may_stop == not options.learn
-      and run_watch.policy.default == options.default
-      and run_watch.policy.min_runs == options.min_runs
-      and run_watch.policy.slack == options.slack
-      and run_watch.policy.ceiling == options.ceiling
-      and run_watch.policy.rules == given
-      and run_watch.longest_silence() == 0s
-      and every store.load(_) returned known { identical(run_watch.history, known) }
-      and (store.load returned _ or run_watch.history.templates.is_empty())
+      and watch.policy.default == options.default
+      and watch.policy.min_runs == options.min_runs
+      and watch.policy.slack == options.slack
+      and watch.policy.ceiling == options.ceiling
+      and watch.policy.rules == given
+      and watch.longest_silence() == 0s
+      and every store.load(_) returned known { identical(watch.history, known) }
+      and (store.load returned _ or watch.history.templates.is_empty())
   }
 
   claim before show(_, _) { options.show and supervisor.run never called }
@@ -197,16 +197,14 @@ fn show(location: Location, policy: Policy) {
 }
 
 fn run(job: Job, policy: Policy, location: Location?) -> u8 {
-  var run_watch = Watch.new(recall(location), policy)
-  outcome = supervisor.run(job, edit run_watch)
-  code = conclude(outcome, run_watch)
+  var watch = Watch.new(recall(location), policy)
+  outcome = supervisor.run(job, edit watch)
+  code = conclude(outcome, watch)
   if outcome.is_success() and location is some(found) {
     if outcome.was_held_up {
       say("this run's pauses weren't learned, since it was suspended or its output had to wait")
     } else {
-      store.teach(found, run_watch.finish()) catch e {
-        say("can't remember this run's pauses: {e}")
-      }
+      store.teach(found, watch.finish()) catch e { say("can't remember this run's pauses: {e}") }
     }
   }
 
@@ -244,12 +242,12 @@ fn subject(options: Options) -> store.Subject {
 }
 
 // Says what went wrong, if anything did, and returns the exit code.
-fn conclude(outcome: Outcome, run_watch: Watch) -> u8 {
+fn conclude(outcome: Outcome, watch: Watch) -> u8 {
   code = match outcome.ending {
     :exited(own_code) => own_code
     :killed(signal) => end_like_command(signal)
     :stopped(has_survivors) => {
-      say(report.stall(run_watch))
+      say(report.stall(watch))
       if has_survivors { say("some of its processes couldn't be killed") }
       stopped_code
     }

@@ -7,25 +7,25 @@ import ./timeline { Line }
 import ./watch { Watch }
 
 // Says why the command was stopped, and shows its last line beside that line's usual pauses.
-pub fn stall(run: Watch) -> Text {
-  judged = run.judged()
+pub fn stall(watch: Watch) -> Text {
+  judged = watch.judged()
   var lines: List<Text> = ["stopped the command after {length(judged.silence)} of silence"]
-  for line in judged.last_lines { lines.append(about_line(run, line)) }
-  if judged.noisy_since is not none { lines.push("  last noise:   {run.last_noise}") }
+  for line in judged.last_lines { lines.append(about_line(watch, line)) }
+  if judged.noisy_since is not none { lines.push("  last noise:   {watch.last_noise}") }
   lines.join("\n")
 }
 
-fn about_line(run: Watch, line: Line) -> List<Text> {
-  pauses = run.history.pauses_after(line.template)
-  allowance = run.history.allowance(line.template, run.policy)
-  source = if run.history.is_lowered_to_ceiling(line.template, run.policy) {
+fn about_line(watch: Watch, line: Line) -> List<Text> {
+  pauses = watch.history.pauses_after(line.template)
+  allowance = watch.history.allowance(line.template, watch.policy)
+  source = if watch.history.is_lowered_to_ceiling(line.template, watch.policy) {
     "ceiling"
-  } else if run.policy.rules.time_for(line.template) == allowance {
+  } else if watch.policy.rules.time_for(line.template) == allowance {
     "rule"
-  } else if pauses.size >= run.policy.min_runs {
+  } else if pauses.size >= watch.policy.min_runs {
     "learned"
   } else {
-    "the default, until it's been in {run.policy.min_runs.with_noun("good run", "good runs")}"
+    "the default, until it's been in {watch.policy.min_runs.with_noun("good run", "good runs")}"
   }
 
   shown = if line.stream is none { "(no output yet)" } else { templates.shown(line.text) }

@@ -36,7 +36,7 @@ pub type NotStarted = missing | not_runnable | refused(system.FsError) | no_pty(
 
 type Run { child: exec.ChildId, processes: Family, terminal: Pty?, output: Relay, timer: Stopwatch }
 
-pub fn run(job: Job, edit silences: Watch) -> Outcome {
+pub fn run(job: Job, edit watch: Watch) -> Outcome {
   // It only fails if the system won't start the command, or give it a terminal.
   claim exec.start called or Pty.open failed _
   claim succeeds == (exec.start returned :started(_))
@@ -48,7 +48,7 @@ pub fn run(job: Job, edit silences: Watch) -> Outcome {
   // That gets this job and this watch, and a stopwatch that was started by the clock.
   claim before Run.follow(current, its_job, its_watch) {
     its_job.may_stop == job.may_stop
-      and identical(its_watch, old silences)
+      and identical(its_watch, old watch)
       and Clock.monotonic returned current.timer.last_look
   }
 
@@ -89,7 +89,7 @@ pub fn run(job: Job, edit silences: Watch) -> Outcome {
   claim if succeeds and result.ending is not :stopped(_) { Relay.hand_over called }
 
   // The watch is left with every pause that was counted.
-  claim has_every_pause(silences)
+  claim has_every_pause(watch)
 
   // A hold-up at any point in the run is reported.
   claim if succeeds {
@@ -110,13 +110,13 @@ pub fn run(job: Job, edit silences: Watch) -> Outcome {
       processes,
       terminal,
       output: Relay.new(child, processes, terminal),
-      timer: Stopwatch.new(Clock.monotonic(), silences.policy.rules.expects_noise()),
+      timer: Stopwatch.new(Clock.monotonic(), watch.policy.rules.expects_noise()),
     }
 
     // Signals have a task of their own, so that they get through while a write waits for its
     // reader.
     (stopped, was_interrupted) = with Stopping = StopState {} {
-      tasks.race(() => current.follow(job, edit silences), () => signals.forward(queue, child))
+      tasks.race(() => current.follow(job, edit watch), () => signals.forward(queue, child))
     }
 
     if stopped is none { current.output.hand_over() }
@@ -130,8 +130,8 @@ pub fn run(job: Job, edit silences: Watch) -> Outcome {
 }
 
 // Whether it has each pause that the calls so far have counted.
-spec fn has_every_pause(silences: Watch) -> Bool {
-  every Watch.pass_time(then, _) returned _ { silences.keeps_pauses_of(then) }
+spec fn has_every_pause(watch: Watch) -> Bool {
+  every Watch.pass_time(then, _) returned _ { watch.keeps_pauses_of(then) }
 }
 
 // Whether it knows of each hold-up that the calls so far have found.
@@ -140,8 +140,8 @@ spec fn has_every_holdup(timer: Stopwatch) -> Bool {
 }
 
 // Returns none if the command ended without being stopped.
-fn Run.follow(edit self, job: Job, edit silences: Watch) -> Ending? {
-  proved require @timer.expects_noise == silences.policy.rules.has_noise()
+fn Run.follow(edit self, job: Job, edit watch: Watch) -> Ending? {
+  proved require @timer.expects_noise == watch.policy.rules.has_noise()
 
   // The command is only stopped for a silence that's overdue, and never under --learn.
   claim before Run.stop(_, _) { job.may_stop and last Watch.should_stop returned true }
@@ -151,17 +151,17 @@ fn Run.follow(edit self, job: Job, edit silences: Watch) -> Ending? {
     if Run.look called {
       last Run.look(_, latest) returned _ and identical(judged, latest)
     } else {
-      identical(judged, old silences)
+      identical(judged, old watch)
     }
   }
 
   claim if result is not none {
-    last Watch.should_stop(judged) returned _ and identical(silences, judged)
+    last Watch.should_stop(judged) returned _ and identical(watch, judged)
   }
 
   // The history and the user's choices are those that the watch came with.
   claim before Watch.should_stop(judged) {
-    identical(judged.history, old silences.history) and judged.policy == old silences.policy
+    identical(judged.history, old watch.history) and judged.policy == old watch.policy
   }
 
   // The silence is checked between any two looks, no wait for output is longer than a quarter of a
@@ -189,7 +189,7 @@ fn Run.follow(edit self, job: Job, edit silences: Watch) -> Ending? {
   claim before Run.stop(run, _) {
     last Watch.should_stop(judged) returned _
       and judged.longest_silence()
-        <= (old silences).longest_silence() + (run.timer.last_look - old @timer.last_look)
+        <= (old watch).longest_silence() + (run.timer.last_look - old @timer.last_look)
       and every Run.look(then, _) returned size {
         size == 0
           or judged.policy.rules.has_noise()
@@ -197,92 +197,92 @@ fn Run.follow(edit self, job: Job, edit silences: Watch) -> Ending? {
       }
   }
 
-  claim has_every_pause(silences)
+  claim has_every_pause(watch)
   claim @output.is_faithful(old @output)
   claim has_every_holdup(@timer)
 
   while not Exec.has_ended(@child) {
     invariant @output.is_faithful(old @output)
     invariant has_every_holdup(@timer)
-    invariant silences.longest_silence()
-      <= (old silences).longest_silence() + (@timer.last_look - old @timer.last_look)
+    invariant watch.longest_silence()
+      <= (old watch).longest_silence() + (@timer.last_look - old @timer.last_look)
     invariant every Run.look(then, _) returned size {
       size == 0
-        or silences.policy.rules.has_noise()
-        or silences.longest_silence() <= @timer.last_look - then.timer.last_look
+        or watch.policy.rules.has_noise()
+        or watch.longest_silence() <= @timer.last_look - then.timer.last_look
     }
 
-    if job.may_stop and silences.should_stop() { return @stop(job.grace) }
-    silences.note_idle(@output.wait(@child, tick))
-    _ = @look(edit silences)
+    if job.may_stop and watch.should_stop() { return @stop(job.grace) }
+    watch.note_idle(@output.wait(@child, tick))
+    _ = @look(edit watch)
     family.reap_orphans()
     if edit @terminal is some(terminal) { terminal.follow_size(@child) }
   }
 
-  @hear_out(edit silences)
+  @hear_out(edit watch)
   none
 }
 
 // Counts the time since the last look, and then passes on any output. Returns how many bytes came.
-fn Run.look(edit self, edit silences: Watch) -> Int {
-  proved require @timer.expects_noise == silences.policy.rules.has_noise()
+fn Run.look(edit self, edit watch: Watch) -> Int {
+  proved require @timer.expects_noise == watch.policy.rules.has_noise()
 
   // Output ends the silence, unless it may be noise. With none, the whole lap is added to it.
   claim last Stopwatch.lap returned lap
     and lap.length <= @timer.last_look - old @timer.last_look
-    and silences.longest_silence() <= (old silences).longest_silence() + lap.length
+    and watch.longest_silence() <= (old watch).longest_silence() + lap.length
     and if result == 0 {
-      silences.longest_silence() == (old silences).longest_silence() + lap.length
+      watch.longest_silence() == (old watch).longest_silence() + lap.length
     } else {
-      silences.policy.rules.has_noise() or silences.longest_silence() == 0s
+      watch.policy.rules.has_noise() or watch.longest_silence() == 0s
     }
 
   claim any Clock.monotonic returned now { now == @timer.last_look }
-  claim silences.keeps_pauses_of(old silences) and has_every_pause(silences)
+  claim watch.keeps_pauses_of(old watch) and has_every_pause(watch)
   claim has_every_holdup(@timer) and if old @timer.was_held_up { @timer.was_held_up }
   claim @output.is_faithful(old @output)
 
-  count_lap(edit @timer, @output.take_wait(), edit silences)
-  spec counted = silences
+  count_lap(edit @timer, @output.take_wait(), edit watch)
+  spec counted = watch
   @output.pass_on((stream, chunk) => {
-    invariant silences.keeps_pauses_of(counted)
+    invariant watch.keeps_pauses_of(counted)
 
-    silences.hear(stream, chunk)
+    watch.hear(stream, chunk)
   })
 }
 
 // Passes on what the command left when it ended, and counts the time since the last look.
-fn Run.hear_out(edit self, edit silences: Watch) {
-  proved require @timer.expects_noise == silences.policy.rules.has_noise()
+fn Run.hear_out(edit self, edit watch: Watch) {
+  proved require @timer.expects_noise == watch.policy.rules.has_noise()
 
   claim before drain_into(_, _) { not old @timer.expects_noise or Watch.pass_time called }
   claim drain_into called and last Stopwatch.lap returned lap and Watch.pass_time(_, lap) called
-  claim silences.keeps_pauses_of(old silences) and has_every_pause(silences)
+  claim watch.keeps_pauses_of(old watch) and has_every_pause(watch)
   claim has_every_holdup(@timer) and if old @timer.was_held_up { @timer.was_held_up }
   claim @output.is_faithful(old @output)
 
   // A pause may have run on through noise while lull was writing, until a line that's still unread.
-  if @timer.expects_noise { count_lap(edit @timer, @output.take_wait(), edit silences) }
-  drain_into(edit silences, edit @output)
-  count_lap(edit @timer, @output.take_wait(), edit silences)
+  if @timer.expects_noise { count_lap(edit @timer, @output.take_wait(), edit watch) }
+  drain_into(edit watch, edit @output)
+  count_lap(edit @timer, @output.take_wait(), edit watch)
 }
 
-fn count_lap(edit timer: Stopwatch, waited: Pause, edit silences: Watch) {
-  proved require timer.expects_noise == silences.policy.rules.has_noise()
+fn count_lap(edit timer: Stopwatch, waited: Pause, edit watch: Watch) {
+  proved require timer.expects_noise == watch.policy.rules.has_noise()
 
   claim last Stopwatch.lap returned lap and Watch.pass_time(_, lap) called
-  claim silences.keeps_pauses_of(old silences) and has_every_pause(silences)
+  claim watch.keeps_pauses_of(old watch) and has_every_pause(watch)
   claim has_every_holdup(timer) and if old timer.was_held_up { timer.was_held_up }
 
-  silences.pass_time(timer.lap(Clock.monotonic(), waited))
+  watch.pass_time(timer.lap(Clock.monotonic(), waited))
 }
 
 // This is apart from `hear_out` so that the proof can use what `drain` claims of the output.
-fn drain_into(edit silences: Watch, edit output: Relay) {
-  claim silences.keeps_pauses_of(old silences)
+fn drain_into(edit watch: Watch, edit output: Relay) {
+  claim watch.keeps_pauses_of(old watch)
   claim output.is_faithful(old output)
 
-  output.drain((stream, chunk) => silences.hear(stream, chunk))
+  output.drain((stream, chunk) => watch.hear(stream, chunk))
 }
 
 // What the processes write as they clean up is still passed on. That's done in another task than

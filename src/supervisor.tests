@@ -45,10 +45,10 @@ fn supervise(
 ) -> (Outcome, Watch) {
   Exec.register_once("build", script)
   job = Job { program: "build", arguments: [], has_pty: false, may_stop: true, grace: 10s }
-  var silences = Watch.new(known, Policy { ..policy, rules: rules.parse(given) })
+  var watch = Watch.new(known, Policy { ..policy, rules: rules.parse(given) })
   with Stdout = Reader { delay: reader_delay } {
-    outcome = run(job, edit silences)
-    (outcome, silences)
+    outcome = run(job, edit watch)
+    (outcome, watch)
   }
 }
 
@@ -80,8 +80,8 @@ fn flood(megabytes: Int, reader_delay: Duration, pause: Duration) -> (Outcome, W
 
 test "a reader that's slow to take the noise doesn't get the command stopped, or hide a hang" {
   delay = each(200ms, 2s)
-  (outcome, silences) = flood(3, delay, 1s)
-  expect outcome.ending is :exited(0) and silences.finish().longest[""] > 8s
+  (outcome, watch) = flood(3, delay, 1s)
+  expect outcome.ending is :exited(0) and watch.finish().longest[""] > 8s
   expect flood(3, delay, 30s).0.ending is :stopped(_)
 }
 
@@ -121,11 +121,11 @@ test "noise that was learned through a slow reader isn't stopped without one" {
   var steps: List<ScriptStep> = [:stdout("start\n")]
   for _ in 0..80 { steps.append([:stdout("waiting\n"), :sleep(500ms)]) }
   steps.append([:stdout("done\n"), :sleep(3s)])
-  (outcome, silences) = supervise(Script { steps }, 1s, given: "noise waiting*")
+  (outcome, watch) = supervise(Script { steps }, 1s, given: "noise waiting*")
   expect outcome.is_success() and not outcome.was_held_up
 
   var known = History.new()
-  known.learn(silences.finish())
+  known.learn(watch.finish())
   expect supervise(Script { steps }, 0s, known, "noise waiting*").0.ending is :exited(0)
 }
 
@@ -179,14 +179,14 @@ test "a noisy pause is taught in full however slow the reader is, or the run is 
   }
 
   steps.push(:stdout("done\n"))
-  (outcome, silences) = supervise(Script { steps }, 1us * delay, given: "noise waiting*")
+  (outcome, watch) = supervise(Script { steps }, 1us * delay, given: "noise waiting*")
   expect outcome.is_success()
 
   // A look comes up to a quarter of a second after a write.
   if delay <= 1_000_000 { expect not outcome.was_held_up }
   if delay > 1_250_000 { expect outcome.was_held_up }
   if not outcome.was_held_up {
-    expect pause <= silences.finish().longest["start"] <= pause + 1us * delay
+    expect pause <= watch.finish().longest["start"] <= pause + 1us * delay
   }
 }
 
