@@ -93,7 +93,7 @@ pub fn run(job: Job, edit watch: Watch) -> Outcome {
 
   // A hold-up at any point in the run is reported.
   claim if succeeds {
-    every Stopwatch.lap(timer, _, _) returned _ { result.was_held_up or not timer.was_held_up }
+    every Stopwatch.lap(timer, _, _, _) returned _ { result.was_held_up or not timer.was_held_up }
   }
 
   signals.outlive_user_signals()
@@ -110,7 +110,7 @@ pub fn run(job: Job, edit watch: Watch) -> Outcome {
       processes,
       terminal,
       output: Relay.new(child, processes, terminal),
-      timer: Stopwatch.new(Clock.monotonic(), watch.policy.rules.expects_noise()),
+      timer: Stopwatch.new(Clock.monotonic()),
     }
 
     // Signals have a task of their own, so that they get through while a write waits for its
@@ -136,13 +136,11 @@ spec fn has_every_pause(watch: Watch) -> Bool {
 
 // Whether it knows of each hold-up that the calls so far have found.
 spec fn has_every_holdup(timer: Stopwatch) -> Bool {
-  timer.was_held_up or every Stopwatch.lap(then, _, _) returned _ { not then.was_held_up }
+  timer.was_held_up or every Stopwatch.lap(then, _, _, _) returned _ { not then.was_held_up }
 }
 
 // Returns none if the command ended without being stopped.
 fn Run.follow(edit self, job: Job, edit watch: Watch) -> Ending? {
-  proved require @timer.expects_noise == watch.policy.rules.has_noise()
-
   // The command is only stopped for a silence that's overdue, and never under --learn.
   claim before Run.stop(_, _) { job.may_stop and last Watch.should_stop returned true }
 
@@ -175,11 +173,17 @@ fn Run.follow(edit self, job: Job, edit watch: Watch) -> Ending? {
   claim not Watch.should_stop returned true or Family.stop called
 
   // The stopwatch goes by the clock, and only what it measures is counted.
-  claim before Stopwatch.lap(_, now, waited) {
+  claim before Stopwatch.lap(_, now, waited, _) {
     last Clock.monotonic returned now and last Relay.take_wait returned waited
   }
 
   claim before Watch.pass_time(_, lap) { last Stopwatch.lap returned lap }
+
+  // It allows for noise just if there's a noise rule.
+  claim before Stopwatch.lap(_, _, _, expects_noise) {
+    expects_noise == (old watch).policy.rules.has_noise()
+  }
+
   claim before Run.stop(run, _) {
     run.timer.last_look == old @timer.last_look or Clock.monotonic returned run.timer.last_look
   }
@@ -225,8 +229,6 @@ fn Run.follow(edit self, job: Job, edit watch: Watch) -> Ending? {
 
 // Counts the time since the last look, and then passes on any output. Returns how many bytes came.
 fn Run.look(edit self, edit watch: Watch) -> Int {
-  proved require @timer.expects_noise == watch.policy.rules.has_noise()
-
   // Output ends the silence, unless it may be noise. With none, the whole lap is added to it.
   claim last Stopwatch.lap returned lap
     and lap.length <= @timer.last_look - old @timer.last_look
@@ -242,7 +244,7 @@ fn Run.look(edit self, edit watch: Watch) -> Int {
   claim has_every_holdup(@timer) and if old @timer.was_held_up { @timer.was_held_up }
   claim @output.is_faithful(old @output)
 
-  count_lap(edit @timer, @output.take_wait(), edit watch)
+  @count_lap(edit watch)
   spec counted = watch
   @output.pass_on((stream, chunk) => {
     invariant watch.keeps_pauses_of(counted)
@@ -253,28 +255,30 @@ fn Run.look(edit self, edit watch: Watch) -> Int {
 
 // Passes on what the command left when it ended, and counts the time since the last look.
 fn Run.hear_out(edit self, edit watch: Watch) {
-  proved require @timer.expects_noise == watch.policy.rules.has_noise()
+  claim before drain_into(_, _) {
+    not (old watch).policy.rules.has_noise() or Watch.pass_time called
+  }
 
-  claim before drain_into(_, _) { not old @timer.expects_noise or Watch.pass_time called }
   claim drain_into called and last Stopwatch.lap returned lap and Watch.pass_time(_, lap) called
   claim watch.keeps_pauses_of(old watch) and has_every_pause(watch)
   claim has_every_holdup(@timer) and if old @timer.was_held_up { @timer.was_held_up }
   claim @output.is_faithful(old @output)
 
   // A pause may have run on through noise while lull was writing, until a line that's still unread.
-  if @timer.expects_noise { count_lap(edit @timer, @output.take_wait(), edit watch) }
+  if watch.policy.rules.expects_noise() { @count_lap(edit watch) }
   drain_into(edit watch, edit @output)
-  count_lap(edit @timer, @output.take_wait(), edit watch)
+  @count_lap(edit watch)
 }
 
-fn count_lap(edit timer: Stopwatch, waited: Pause, edit watch: Watch) {
-  proved require timer.expects_noise == watch.policy.rules.has_noise()
-
+// Tells the watch of the time since the last look.
+fn Run.count_lap(edit self, edit watch: Watch) {
   claim last Stopwatch.lap returned lap and Watch.pass_time(_, lap) called
   claim watch.keeps_pauses_of(old watch) and has_every_pause(watch)
-  claim has_every_holdup(timer) and if old timer.was_held_up { timer.was_held_up }
+  claim has_every_holdup(@timer) and if old @timer.was_held_up { @timer.was_held_up }
+  claim @output.is_faithful(old @output)
 
-  watch.pass_time(timer.lap(Clock.monotonic(), waited))
+  waited = @output.take_wait()
+  watch.pass_time(@timer.lap(Clock.monotonic(), waited, watch.policy.rules.expects_noise()))
 }
 
 // This is apart from `hear_out` so that the proof can use what `drain` claims of the output.
