@@ -26,9 +26,6 @@ pub data Policy {
   rules: Rules = Rules {},
 }
 
-// What a longest pause earns, before any ceiling.
-fn Policy.with_margin(self, pause: Pause) -> Duration { pause * 2 + @slack }
-
 // What one run has to teach: the longest pause that followed each template. Keeping only the
 // longest stops a thousand quick lines from pushing out the one slow line of their kind.
 pub type Lesson { pub readonly longest: Map<Text, Pause> = Map() }
@@ -158,27 +155,40 @@ pub fn History.allowance(self, template: Str, policy: Policy) -> Duration {
       or any pause in @templates[template].pauses { result == pause }
   }
 
+  @allowance_under(policy.ceiling, template, policy)
+}
+
+// The allowance with this ceiling in place of the policy's own.
+fn History.allowance_under(self, ceiling: Duration?, template: Str, policy: Policy) -> Duration {
   pauses = @pauses_after(template)
   allowed = policy.rules.time_for(template)
   if pauses.size < policy.min_runs { return allowed else policy.default }
   longest = pauses.max() else panic("min_runs is at least 1")
-  var learned = policy.with_margin(longest)
-  if policy.ceiling is some(ceiling) { learned = min(learned, max(ceiling, longest)) }
+  var learned = longest * 2 + policy.slack
+  if ceiling is some(limit) { learned = min(learned, max(limit, longest)) }
   if allowed is some(time) { max(time, learned) } else { learned }
 }
 
-// Whether the template's allowance is the ceiling, and would be longer without one.
-pub fn History.is_lowered_to_ceiling(self, template: Str, policy: Policy) -> Bool {
-  spec allowance = @allowance(template, policy)
+// Where an allowance comes from. If several give the same time, it's the first of them.
+pub type Source = ceiling | rule | learned | default
+
+pub fn History.source_of_allowance(self, template: Str, policy: Policy) -> Source {
+  spec limited = @allowance(template, policy)
   spec unlimited = @allowance(template, Policy { ..policy, ceiling: none })
 
-  claim result == (policy.ceiling == allowance and allowance < unlimited)
+  // It's only put down to the ceiling if it would be longer without one.
+  claim (result is :ceiling) == (policy.ceiling == limited and limited < unlimited)
 
-  ceiling = policy.ceiling else return false
-  pauses = @pauses_after(template)
-  pauses.size >= policy.min_runs
-    and pauses.any(pause => policy.with_margin(pause) > ceiling)
-    and @allowance(template, policy) == ceiling
+  allowance = @allowance(template, policy)
+  if policy.ceiling == allowance and allowance < @allowance_under(none, template, policy) {
+    :ceiling
+  } else if policy.rules.time_for(template) == allowance {
+    :rule
+  } else if @pauses_after(template).size >= policy.min_runs {
+    :learned
+  } else {
+    :default
+  }
 }
 
 // Whether the template has been in enough runs to have a learned allowance.

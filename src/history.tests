@@ -107,8 +107,8 @@ test "matches a simple model" (runs: List<List<(Kind, u16)>>, kind: Kind, ceilin
 test "an allowance that's the ceiling anyway hasn't been lowered" {
   var history = History.new()
   for _ in 0..3 { history.learn_run([("check", 1s)]) }
-  expect not history.is_lowered_to_ceiling("check", Policy { ..policy, ceiling: 7s })
-  expect history.is_lowered_to_ceiling("check", Policy { ..policy, ceiling: 7s - 1us })
+  expect history.source_of_allowance("check", Policy { ..policy, ceiling: 7s }) == :learned
+  expect history.source_of_allowance("check", Policy { ..policy, ceiling: 7s - 1us }) == :ceiling
 }
 
 table Padded | template: Str | unpadded: Str {

@@ -18,14 +18,12 @@ pub fn stall(watch: Watch) -> Text {
 fn about_line(watch: Watch, line: Line) -> List<Text> {
   pauses = watch.history.pauses_after(line.template)
   allowance = watch.history.allowance(line.template, watch.policy)
-  source = if watch.history.is_lowered_to_ceiling(line.template, watch.policy) {
-    "ceiling"
-  } else if watch.policy.rules.time_for(line.template) == allowance {
-    "rule"
-  } else if pauses.size >= watch.policy.min_runs {
-    "learned"
-  } else {
-    "the default, until it's been in {watch.policy.min_runs.with_noun("good run", "good runs")}"
+  source: Text = match watch.history.source_of_allowance(line.template, watch.policy) {
+    :ceiling => "ceiling"
+    :rule => "rule"
+    :learned => "learned"
+    :default =>
+      "the default, until it's been in {watch.policy.min_runs.with_noun("good run", "good runs")}"
   }
 
   shown = if line.stream is none { "(no output yet)" } else { templates.shown(line.text) }
@@ -44,14 +42,11 @@ pub fn overview(known: History, policy: Policy) -> Text {
   var rows: List<List<Text>> = [["ALLOWANCE", "USUAL PAUSES", "AFTER"]]
   for template, record in known.templates {
     allowance = known.allowance(template, policy)
-    mark = if known.is_lowered_to_ceiling(template, policy) {
-      " (ceiling)"
-    } else if policy.rules.time_for(template) == allowance {
-      " (rule)"
-    } else if record.pauses.size >= policy.min_runs {
-      ""
-    } else {
-      " (default)"
+    mark = match known.source_of_allowance(template, policy) {
+      :ceiling => " (ceiling)"
+      :rule => " (rule)"
+      :learned => ""
+      :default => " (default)"
     }
 
     rows.push(["{length(allowance)}{mark}", usual(record.pauses), label(template)])
