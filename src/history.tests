@@ -124,7 +124,7 @@ test "templates that become one have the longest pause of any, and the runs of t
 ) {
   var saved = HistoryV1 {}
   for (kind, record) in records { saved.templates[kind.template] = record }
-  known = saved.unpadded()
+  known = saved.upgraded()
   for kind in Padded.all {
     sources = Padded.all
       .filter(each => each.unpadded == kind.unpadded)
