@@ -9,66 +9,75 @@ part of templates
 
 const kept_marks = ascii_set("!\"#$%&'()+,-.:;<=>?@[\\]^`\{|}~")
 
-// Takes out the spaces between a mask and punctuation, Chinese or Japanese. It goes by the masked
-// line alone, so it can also bring up to date a template that was saved with its padding.
+// Takes out the spaces between a mask and punctuation, Chinese or Japanese, and merges the masks
+// that such spaces could have kept apart. It goes by the masked line alone, since that's all that a
+// saved template has.
 pub fn without_padding(masked: Str) -> Text {
   (head, some(tail)) = masked.cut(mask) else return masked
-  var template = ""
+  var template = "", rest: Str? = tail
   template.reserve(masked.size)
-  template.add(unpad_end(head))
-
-  // A *row* is masks with only spaces between them. This holds those after its first.
-  var more_masks = "", rest: Str? = tail
+  template.add(unpad(head, :end))
   while rest is some(after_mask) {
-    (padded, next) = after_mask.cut(mask)
-    rest = next
-    piece = unpad_start(if next is none { padded } else { unpad_end(padded) })
-
-    // With no padding, a lone dot or dash would have joined two masked parts into one.
-    if next is not none and piece is "" | "." | "-" { continue }
-    if piece == " " {
-      more_masks.add(" *")
-      continue
-    }
-
-    // A row that's closed in at both ends counts as one mask. It may hide the punctuation that its
-    // spaces pad, as in "[9 /12]".
-    is_open = template.bytes.last() is none | some(' ') or piece.get(0) is none | some(' ')
+    row = read_row(after_mask)
+    mask_count = if is_closed_in(template, row.end.text) { 1 } else { row.mask_count }
     template.push(mask)
-    if is_open { template.add(more_masks) }
-    more_masks.clear()
-    template.add(piece)
+    for _ in 1..mask_count { template.add(" *") }
+    template.add(row.end.text)
+    rest = row.end.rest
   }
 
   template
 }
 
-// Returns the text that follows a mask, without its padding.
-fn unpad_start(text: Str) -> Str {
-  var kept = text
-  loop {
-    var rest = kept.trim_start()
-    char = rest.next_char() else return kept
-    if stays_beside_mask(char) { return kept.trim_start() }
-    if not is_masked_punctuation(char) { return kept }
-    kept = rest
-  }
+// The text between a mask and the next, without its padding. `rest` is what follows that next mask,
+// or none if the line ends first.
+data Gap { text: Str, rest: Str? }
+
+inline fn read_gap(after_mask: Str) -> Gap {
+  (padded, rest) = after_mask.cut(mask)
+  Gap { text: unpad(if rest is none { padded } else { unpad(padded, :end) }, :start), rest }
 }
 
-// The same, for the text that comes before a mask.
-fn unpad_end(text: Str) -> Str {
+// Masks with only spaces between them, and the gap that ends them.
+data Row { mask_count: Int, end: Gap }
+
+// Reads a row from just after its first mask.
+inline fn read_row(after_mask: Str) -> Row {
+  var mask_count = 1, gap = read_gap(after_mask)
+  while gap.rest is some(rest) and (gap.text == " " or joins_masks(gap.text)) {
+    if gap.text == " " { mask_count += 1 }
+    gap = read_gap(rest)
+  }
+
+  Row { mask_count, end: gap }
+}
+
+// With no padding, a lone dot or dash would have joined two masked parts into one, as in "1-10".
+fn joins_masks(between: Str) -> Bool { between is "" | "." | "-" }
+
+// Whether a row touches other text at both ends. It then counts as one mask, since it may hide the
+// punctuation that its spaces pad, as in "[9 /12]".
+fn is_closed_in(before: Str, after: Str) -> Bool {
+  before.bytes.last() is not none | some(' ') and after.get(0) is not none | some(' ')
+}
+
+type Edge = start | end
+
+// Returns the text without the padding at the edge where it meets a mask.
+inline fn unpad(text: Str, edge: Edge) -> Str {
   var kept = text
   loop {
-    var rest = kept.trim_end()
-    char = rest.next_back() else return kept
-    if stays_beside_mask(char) { return kept.trim_end() }
+    trimmed = if edge is :start { kept.trim_start() } else { kept.trim_end() }
+    var rest = trimmed
+    char = (if edge is :start { rest.next_char() } else { rest.next_back() }) else return kept
+    if stays_beside_mask(char) { return trimmed }
     if not is_masked_punctuation(char) { return kept }
     kept = rest
   }
 }
 
 fn stays_beside_mask(char: Char) -> Bool {
-  Int(char) is 0x3000..=0x9fff or (u8.of(Int(char)) is some(byte) and kept_marks.has(byte))
+  first_cjk <= char <= last_cjk or (u8.of(Int(char)) is some(byte) and kept_marks.has(byte))
 }
 
 // Other punctuation beyond ASCII, such as a full-width colon, is masked with a number that it

@@ -14,6 +14,15 @@ const bell: u8 = 0x07
 // names, and the characters that spinners and progress bars are drawn with.
 const symbol_lead: u8 = 0xe2
 
+// The characters that count as Chinese or Japanese. padding.stet uses these, so see its warning.
+const first_cjk: Char = '\u{3000}'
+const last_cjk: Char = '\u{9fff}'
+
+// The range is whole blocks of 4,096, so a character's first byte in UTF-8 says whether it's in it.
+// That's much quicker than decoding it.
+const first_cjk_lead = "{first_cjk}".bytes[0]
+const last_cjk_lead = "{last_cjk}".bytes[0]
+
 // The length of git's short hashes. One can happen to have no digit.
 const shortest_hash = 7
 
@@ -120,11 +129,12 @@ fn symbol_end(text: [u8], at: Int) -> Int? {
   }
 }
 
-// Returns where the character from U+3000 to U+9FFF that begins at `at` ends, or none if none
-// begins there. Chinese and Japanese have no spaces, so each of these is kept, and is no part of a
-// word.
+// Returns where the Chinese or Japanese character that begins at `at` ends, or none if none begins
+// there. Those scripts have no spaces, so each character is kept, and is no part of a word.
 fn cjk_end(text: [u8], at: Int) -> Int? {
-  if text[at..] is [0xe3..=0xe9, 0x80..=0xbf, 0x80..=0xbf, ..] { at + 3 } else { none }
+  is_cjk =
+    text[at..] is [lead, 0x80..=0xbf, 0x80..=0xbf, ..] and first_cjk_lead <= lead <= last_cjk_lead
+  if is_cjk { at + 3 } else { none }
 }
 
 // Returns where the word that begins at `at` ends, or none if none begins there. A path, a version
