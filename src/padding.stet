@@ -45,6 +45,9 @@ data Row { mask_count: Int, end: Gap }
 inline fn read_row(after_mask: Str) -> Row {
   var mask_count = 1, gap = read_gap(after_mask)
   while gap.rest is some(rest) and (gap.text == " " or joins_masks(gap.text)) {
+    // The count can't overflow, which matters since an upgrade has to be proved not to panic.
+    invariant if gap.rest is some(unread) { mask_count + unread.size <= after_mask.size }
+
     if gap.text == " " { mask_count += 1 }
     gap = read_gap(rest)
   }
