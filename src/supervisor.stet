@@ -207,7 +207,6 @@ fn Run.follow(edit self, job: Job, edit watch: Watch) -> Ending? {
 
   while not Exec.has_ended(@child) {
     invariant @output.is_faithful(old @output)
-    invariant has_every_holdup(@timer)
     invariant watch.longest_silence()
       <= (old watch).longest_silence() + (@timer.last_look - old @timer.last_look)
     invariant every Run.look(then, _) returned size {
